@@ -1,0 +1,50 @@
+fn row(key: Str, value: Str) -> Row { Row { key: copy key.bytes, value: copy value.bytes } }
+
+fn sample_rows() -> List<Row> { [row("", "empty key"), row("a", ""), row("b", "two")] }
+
+test "a leaf, a branch and a header read back" {
+  rows = sample_rows()
+  expect decode_node(7, 256, encode_leaf(7, 256, rows)) == :leaf(rows)
+
+  branch = Branch { level: 1, children: [leaf_entry(7, rows), leaf_entry(9, [row("c", "")])] }
+  expect decode_node(3, 256, encode_branch(3, 256, branch)) == :branch(branch)
+
+  header = Header { page_size: 512, page_count: max_page_count, root: 3, generation: 1 << 40 }
+  expect decode_header(header.encode()) == header
+}
+
+test "rows can fill a page to its capacity" {
+  page_size = PageSize(each(256, 65_536))
+  longest = max_row_bytes(page_size) - 1
+  var rows = ["a", "b", "c"].map(key => row(key, "x".repeat(longest)))
+  rows.push(row("d", "x".repeat(capacity(page_size) - leaf_entry(1, rows).used - 5)))
+
+  expect leaf_entry(1, rows).used == capacity(page_size)
+  expect decode_node(1, page_size, encode_leaf(1, page_size, rows)) == :leaf(rows)
+}
+
+test "a changed byte or a wrong position is damage" {
+  image = encode_leaf(7, 256, sample_rows())
+  expect decode_node(8, 256, image) fails :bad_page(8)
+
+  for at in 0..256 {
+    var changed = copy image
+    changed[at] ^= 1
+    expect decode_node(7, 256, changed) fails :bad_page(7)
+  }
+}
+
+test "a leaf that's empty or out of order is damage" {
+  expect decode_node(7, 256, encode_leaf(7, 256, [])) fails :bad_page(7)
+  expect decode_node(7, 256, encode_leaf(7, 256, sample_rows().reversed())) fails :bad_page(7)
+}
+
+test "any bytes under a good checksum are read or refused" (body: List<u8>) {
+  image = build(1, 256, (edit out) => out.extend(body.first_items(252)))
+  _ = decode_node(1, 256, image) catch damage { expect damage == :bad_page(1) }
+}
+
+test "another kind of file isn't a tree" {
+  expect decode_header("") fails :not_a_tree
+  expect decode_header("some text that's long enough") fails :not_a_tree
+}
