@@ -1,0 +1,78 @@
+// Reads the tree as it was last committed, checking each page against what its parent says of it.
+import ./page { Branch, Child, Damage, PageNumber, Row }
+import ./pager { Pager }
+
+// Where everything is. A page that's neither a branch nor a leaf here is free.
+pub data Outline {
+  page_count: Size,
+  branches: List<PageNumber> = [],
+  leaves: List<Child> = [],  // in key order
+}
+
+pub fn read_node(pager: Pager, number: PageNumber) -> page.Node {
+  page.decode_node(number, pager.header.page_size, pager.read(number))
+}
+
+pub fn read_root(pager: Pager) -> Branch {
+  :branch(root) = read_node(pager, pager.header.root) else fail Damage.bad_page(pager.header.root)
+  root
+}
+
+pub fn read_branch(pager: Pager, entry: Child, level: Size) -> Branch {
+  :branch(branch) = read_node(pager, entry.page) else fail Damage.bad_page(entry.page)
+  if branch.level != level or branch.children.first()?.key != entry.key {
+    fail Damage.bad_page(entry.page)
+  }
+
+  branch
+}
+
+pub fn read_leaf(pager: Pager, entry: Child) -> List<Row> {
+  :leaf(rows) = read_node(pager, entry.page) else fail Damage.bad_page(entry.page)
+  if page.leaf_entry(entry.page, rows) != entry { fail Damage.bad_page(entry.page) }
+  rows
+}
+
+// Reads every branch, and no leaf.
+pub fn read(pager: Pager) -> Outline {
+  root = read_root(pager)
+  var outline = Outline { page_count: pager.header.page_count }
+  var is_used = List.filled(outline.page_count, false)
+  is_used[0] = true
+  is_used[pager.header.root] = true
+  outline.add(pager, pager.header.root, root, edit is_used)
+  outline
+}
+
+fn Outline.add(
+  edit self,
+  pager: Pager,
+  number: PageNumber,
+  take branch: Branch,
+  edit is_used: [Bool],
+) {
+  @branches.push(number)
+  for child in take branch.children {
+    if is_used.get(child.page) != false { fail Damage.bad_page(number) }
+    is_used[child.page] = true
+
+    if branch.level > 1 {
+      @add(pager, child.page, read_branch(pager, child, branch.level - 1), edit is_used)
+    } else {
+      if @leaves.last() is some(last) and last.key >= child.key { fail Damage.bad_page(number) }
+      @leaves.push(child)
+    }
+  }
+}
+
+// Passes each row to `visit`, in key order.
+pub fn Outline.scan<E>(self, pager: Pager, visit: fn(Row) fails E) {
+  for index, leaf in @leaves {
+    rows = read_leaf(pager, leaf)
+    if @leaves.get(index + 1) is some(next) and rows[rows.size - 1].key >= next.key {
+      fail Damage.bad_page(leaf.page)
+    }
+
+    for row in rows { visit(row) }
+  }
+}

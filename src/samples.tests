@@ -1,0 +1,46 @@
+// Trees for tests. They have the smallest pages, so that a few hundred rows make several levels.
+import random
+import sorted { SortedMap }
+import ./budget { Budget }
+import ./page { Key, Row }
+import ./tree
+
+// What a scan should return.
+pub type Model { pub rows: SortedMap<Key, List<u8>> = SortedMap() }
+
+pub fn Model.scan(self) -> List<Row> { @rows.iter().map((key, value) => Row { key, value }) }
+
+// Keys vary in length, so that a branch can overflow when a leaf's first key changes.
+pub fn key_of(id: Int) -> Key { copy "{id.zero_pad(5)}{"k".repeat(id * 7 % 20)}".bytes }
+
+pub fn scan() -> List<Row> {
+  var rows = List<Row>()
+  tree.open("tree", :read).scan(row => rows.push(row))
+  rows
+}
+
+// Commits some random puts and deletes, among `ids` different keys, and makes them in the model
+// too.
+pub fn Model.edit_randomly(
+  edit self,
+  edit rng: random.Rng,
+  ids: Int,
+  puts: Size,
+  deletes: Size = 0,
+) {
+  var opened = tree.open("tree", :write), budget = Budget(none)
+  for _ in 0..puts {
+    key = key_of(rng.below(ids))
+    value = List.filled(rng.below(65 - key.size), u8('a' + rng.below(26)))
+    _ = @rows.put(key, value)
+    opened.put(Row { key, value })
+  }
+
+  for _ in 0..deletes {
+    key = key_of(rng.below(ids))
+    _ = @rows.remove(key)
+    opened.delete(key)
+  }
+
+  opened.commit(edit budget)
+}

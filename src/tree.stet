@@ -1,0 +1,239 @@
+// A B+ tree of rows, whose changes stay in memory until `commit`.
+//
+// A leaf that overflows is split in half, and one that empties is removed. Nothing else is done to
+// keep leaves full or in order, which is the defragmenter's job.
+import ./budget { Budget }
+import ./journal { PageImage }
+import ./outline { Outline }
+import ./page { Branch, Child, PageNumber, PageSize, Row }
+import ./pager { Access, Pager }
+import ./space { Space }
+
+pub type Tree {
+  pager: Pager,
+  root: PageNumber,
+  branches: Map<PageNumber, Branch> = Map(),  // every branch that has been read or changed
+  changed_branches: Set<PageNumber> = Set(),
+  changed_leaves: Map<PageNumber, List<Row>> = Map(),
+  space: Space? = none,  // not worked out until it's needed, as most edits don't need it
+}
+
+pub type Refusal = row_too_large(max_bytes: Size) | too_many_pages
+
+Refusal is Shown {
+  fn text(self) -> LogLine {
+    match self {
+      :row_too_large(max_bytes) => "a key and its value can have at most {max_bytes} bytes together"
+      :too_many_pages => "a file can have at most {page.max_page_count} pages"
+    }
+  }
+}
+
+// One branch on the way from the root to a leaf, and which of its children comes next.
+data Turn { page: PageNumber, index: Size }
+
+pub fn create(path: Path, page_size: PageSize) {
+  pager.create(path, page_size, Branch { level: 1, children: [] })
+}
+
+pub fn open(path: Path, access: Access) -> Tree {
+  opened = pager.open(path, access)
+  Tree { root: opened.header.root, pager: opened }
+}
+
+pub fn Tree.page_size(self) -> PageSize { @pager.header.page_size }
+
+// These two see what has been committed.
+pub fn Tree.outline(self) -> Outline { outline.read(@pager) }
+
+pub fn Tree.scan<E>(self, visit: fn(Row) fails E) { @outline().scan(@pager, visit) }
+
+pub fn Tree.get(edit self, key: [u8]) -> List<u8>? {
+  leaf = try @child_at(@path_to(key))
+  row = try @rows(leaf).first_where(row => row.key == key)
+  row.value
+}
+
+pub fn Tree.put(edit self, take row: Row) {
+  max_bytes = page.max_row_bytes(@page_size())
+  if row.key.size + row.value.size > max_bytes { fail Refusal.row_too_large(max_bytes) }
+
+  path = @path_to(row.key)
+  leaf = @child_at(path) else {
+    number = @allocate()
+    return @replace_child(path, @store_rows(number, [row]))
+  }
+
+  var rows = @take_rows(leaf)
+  at = rows.partition_point(other => other.key < row.key)
+  if at < rows.size and rows[at].key == row.key { rows[at] = row } else { rows.insert(at, row) }
+  @replace_child(path, @store_rows(leaf.page, rows))
+}
+
+// Does nothing if there's no such row.
+pub fn Tree.delete(edit self, key: [u8]) {
+  path = @path_to(key)
+  leaf = @child_at(path) else return
+
+  var rows = @take_rows(leaf)
+  rows.retain(row => row.key != key)
+  @replace_child(path, @store_rows(leaf.page, rows))
+}
+
+pub fn Tree.commit(edit self, edit budget: Budget) {
+  page_count = @space?.page_count else @pager.header.page_count
+  if page_count > page.max_page_count { fail Refusal.too_many_pages }
+
+  var pages = List<PageImage>()
+  for number, rows in @changed_leaves {
+    pages.push(PageImage { number, image: page.encode_leaf(number, @page_size(), rows) })
+  }
+
+  for number in @changed_branches {
+    image = page.encode_branch(number, @page_size(), @branches[number])
+    pages.push(PageImage { number, image })
+  }
+
+  @pager.commit(@root, page_count, pages, @space?.taken else Set(), edit budget)
+  @changed_leaves.clear()
+  @changed_branches.clear()
+  if edit @space is some(space) { space.note_commit() }
+}
+
+pub fn Tree.rows(self, leaf: Child) -> List<Row> {
+  if @changed_leaves.get(leaf.page) is some(rows) { return rows }
+  outline.read_leaf(@pager, leaf)
+}
+
+// Like `rows`, but with no copy. The caller has to store the leaf again.
+fn Tree.take_rows(edit self, leaf: Child) -> List<Row> {
+  @changed_leaves.swap_remove(leaf.page) else outline.read_leaf(@pager, leaf)
+}
+
+// Finds the leaf where `key` belongs.
+fn Tree.path_to(edit self, key: [u8]) -> List<Turn> {
+  if not @branches.has(@root) { @branches[@root] = outline.read_root(@pager) }
+
+  var path = List<Turn>(), number = @root
+  loop {
+    branch = @branches[number]
+    index = max(branch.children.partition_point(child => child.key[..] <= key) - 1, 0)
+    path.push(Turn { page: number, index })
+    if branch.level == 1 { return path }
+
+    number = branch.children[index].page
+    if not @branches.has(number) {
+      below = outline.read_branch(@pager, branch.children[index], branch.level - 1)
+      @branches[number] = below
+    }
+  }
+}
+
+// Returns the entry that a path ends at, or none if the tree is empty.
+fn Tree.child_at(self, path: [Turn]) -> Child? {
+  turn = path[path.size - 1]
+  @branches[turn.page].children.get(turn.index)
+}
+
+// Puts any number of entries in place of the one that a path ends at, and mends the branches above.
+fn Tree.replace_child(edit self, path: [Turn], take entries: List<Child>) {
+  if @child_at(path) is some(entry) and entries.size == 1 and entries[0] == entry { return }
+
+  turn = path[path.size - 1]
+  var branch = @branches.swap_remove(turn.page) else panic("a path's branches have been read")
+  if not branch.children.is_empty() { _ = branch.children.remove(turn.index) }
+  for offset, entry in take entries { branch.children.insert(turn.index + offset, entry) }
+
+  if path.size == 1 { return @store_root(turn.page, branch) }
+  @replace_child(path[..path.size - 1], @store_branch(turn.page, branch))
+}
+
+// Stores the root, and adds or removes levels at the top of the tree as needed.
+fn Tree.store_root(edit self, number: PageNumber, take branch: Branch) {
+  @root = number
+  level = branch.level
+  if branch.children.is_empty() {
+    @branches[number] = branch
+    @changed_branches.add(number)
+  } else if level > 1 and branch.children is [only] {
+    below = @branches.swap_remove(only.page) else outline.read_branch(@pager, only, level - 1)
+    @release(number)
+    @store_root(only.page, below)
+  } else {
+    children = @store_branch(number, branch)
+    if children.size > 1 {
+      @store_root(@allocate(), Branch { level: level + 1, children })
+    }
+  }
+}
+
+// Stores a leaf, and returns its parent's entries for it: none if it's empty, and more if it
+// splits.
+fn Tree.store_rows(edit self, number: PageNumber, take rows: List<Row>) -> List<Child> {
+  if rows.is_empty() {
+    @release(number)
+    return []
+  }
+
+  entry = page.leaf_entry(number, rows)
+  if entry.used > page.capacity(@page_size()) {
+    upper = rows.split_off(middle(rows.map(row => row.size())))
+    return @store_rows(number, rows) + @store_rows(@allocate(), upper)
+  }
+
+  @changed_leaves[number] = rows
+  [entry]
+}
+
+// Does the same for a branch.
+fn Tree.store_branch(edit self, number: PageNumber, take branch: Branch) -> List<Child> {
+  if branch.children.is_empty() {
+    @release(number)
+    return []
+  }
+
+  if branch.children.sum(child => child.size()) > page.capacity(@page_size()) {
+    children = branch.children.split_off(middle(branch.children.map(child => child.size())))
+    upper = Branch { level: branch.level, children }
+    return @store_branch(number, branch) + @store_branch(@allocate(), upper)
+  }
+
+  entry = page.branch_entry(number, branch.children)
+  @branches[number] = branch
+  @changed_branches.add(number)
+  [entry]
+}
+
+// Returns where to split items of these sizes so that each side has about half of the bytes.
+fn middle(sizes: [Size]) -> Size {
+  require sizes.size >= 2
+  claim 0 < result < sizes.size
+
+  half = sizes.sum() / 2
+  var lower = sizes[0], at = 1
+  while at < sizes.size - 1 and lower + sizes[at] / 2 < half {
+    lower += sizes[at]
+    at += 1
+  }
+
+  at
+}
+
+fn Tree.edit_space<R: Owned>(edit self, change: fn(edit Space) -> R) -> R {
+  if @space is none { @space = Space(@outline()) }
+  edit space = @space else panic("the free pages were just worked out")
+  change(edit space)
+}
+
+fn Tree.allocate(edit self) -> PageNumber { @edit_space((edit space) => space.take_lowest()) }
+
+fn Tree.release(edit self, number: PageNumber) {
+  @forget(number)
+  @edit_space((edit space) => space.release(number))
+}
+
+fn Tree.forget(edit self, number: PageNumber) {
+  _ = @changed_leaves.swap_remove(number)
+  _ = @branches.swap_remove(number)
+  _ = @changed_branches.swap_remove(number)
+}

@@ -1,0 +1,58 @@
+import io
+import random
+import system { FakeDisk }
+import ./page { Damage }
+import ./samples { Model, key_of, scan }
+
+with Fs, Disk, FileInfo, FileControl = FakeDisk.new()
+
+data Batch { puts: u8, deletes: u8 }
+type Batches = List<Batch> where it.size <= 12
+
+test "a tree agrees with a sorted map" (seed: u32, batches: Batches, has_few_keys: Bool) {
+  create("tree", 256)
+  var rng = random.new(seed), model = Model {}
+  ids = if has_few_keys { 30 } else { 400 }
+  for batch in batches {
+    model.edit_randomly(edit rng, ids, batch.puts, batch.deletes)
+    expect scan() == model.scan()
+  }
+
+  var opened = open("tree", :read)
+  for id in 0..ids { expect opened.get(key_of(id)) == model.rows.get(key_of(id)) }
+}
+
+fn height() -> Size { open("tree", :read).path_to("").size }
+
+test "a tree grows levels, loses them when it's emptied, and reuses its pages" {
+  create("tree", 256)
+  var rng = random.new(1), model = Model {}
+  model.edit_randomly(edit rng, 1000, 2000)
+  expect height() >= 3
+
+  model.edit_randomly(edit rng, 1000, 0, deletes: 20_000)
+  expect scan().is_empty() and height() == 1
+
+  // Measured only now, since a delete that lengthens a leaf's first key can split a branch.
+  size = io.read("tree").size
+  model.edit_randomly(edit rng, 1000, 500)
+  expect scan() == model.scan() and io.read("tree").size == size
+}
+
+test "a row can take a quarter of a page" {
+  create("tree", 256)
+  var opened = open("tree", :write)
+  opened.put(Row { key: List.filled(64, u8('k')), value: [] })
+  expect opened.put(Row { key: List.filled(64, u8('k')), value: ['v'] }) fails :row_too_large(64)
+}
+
+test "an old copy of a leaf is damage" {
+  create("tree", 256)
+  var rng = random.new(1), model = Model {}
+  model.edit_randomly(edit rng, 1000, 1)
+  before = io.read("tree")
+  model.edit_randomly(edit rng, 1000, 1)
+
+  io.open_to_write("tree").write_at(512, before[512..])
+  expect scan() fails Damage.bad_page(2)
+}
