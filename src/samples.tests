@@ -2,7 +2,9 @@
 import random
 import sorted { SortedMap }
 import ./budget { Budget }
-import ./page { Key, Row }
+import ./outline { Outline }
+import ./page { Child, Key, Row }
+import ./survey { Goal, Survey }
 import ./tree
 
 // What a scan should return.
@@ -43,4 +45,18 @@ pub fn Model.edit_randomly(
   }
 
   opened.commit(edit budget)
+}
+
+// Surveys made-up leaves, given as their pages in key order. A leaf holds 90 bytes, which is the
+// target, or 30 if its page is negative. A range is three leaves.
+pub fn survey_of(pages: [Int]) -> Survey {
+  leaves = List.filled_by(pages.size, at => Child {
+    key: key_of(at),
+    page: pages[at].abs(),
+    used: if pages[at] < 0 { 30 } else { 90 },
+    first_row: 10,
+  })
+
+  page_count = (leaves.map(leaf => leaf.page).max() else 0) + 1
+  Survey(Outline { page_count, leaves }, Goal { target: 90, enough: 80, range: 3 })
 }

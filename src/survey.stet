@@ -1,0 +1,93 @@
+// Measures how scattered and how empty the leaves are, and finds those that have to be left alone.
+import ./outline { Outline }
+import ./page { Child }
+
+// A row can take over a quarter of a leaf, so a much lower target couldn't be met.
+pub type Fill = Int where 30 <= it <= 100, "must be from 30 to 100"
+pub type Slack = Int where 0 <= it <= 100, "must be from 0 to 100"
+pub type RangeSize = Int where 2 <= it <= page.max_page_count, "must be from 2 to 4294967295"
+
+// What good leaves look like.
+pub data Goal {
+  target: Int,       // the bytes of rows to pack into a leaf
+  enough: Int,       // a leaf that can't take its next row without passing this is full enough
+  range: RangeSize,  // this many such leaves in consecutive pages are left alone
+} where 0 < target <= page.max_page_size and enough <= target
+
+pub fn Goal.new(page_size: page.PageSize, fill: Fill, slack: Slack, range: RangeSize) -> Goal {
+  capacity = page.capacity(page_size)
+  Goal { target: capacity * fill / 100, enough: capacity * (fill - slack) / 100, range }
+}
+
+// `is_settled` says, for each leaf in key order, whether a run has to leave it alone.
+pub data Survey { outline: Outline, goal: Goal, is_settled: List<Bool> }
+
+// The leaves at positions `start..end` in key order.
+pub data Span { start: Size, end: Size } where start < end
+
+pub fn Survey.new(take outline: Outline, goal: Goal) -> Survey {
+  var is_settled = in_long_extent(outline.leaves, goal)
+  for gap in gaps(is_settled) {
+    if is_tidy_gap(outline.leaves, goal, gap) { is_settled[gap.start..gap.end].fill(true) }
+  }
+
+  Survey { outline, goal, is_settled }
+}
+
+// Returns true if a scan has to jump to reach this leaf from the one before.
+pub fn is_jump(leaves: [Child], at: Size) -> Bool {
+  at > 0 and leaves[at].page - leaves[at - 1].page != 1
+}
+
+// The number of jumps that a scan of these leaves makes.
+pub fn jumps(leaves: [Child]) -> Size {
+  var count = 0
+  for at in 0..leaves.size { count += Int(is_jump(leaves, at)) }
+  count
+}
+
+fn is_full_enough(leaves: [Child], goal: Goal, at: Size) -> Bool {
+  at == leaves.size - 1 or leaves[at].used + leaves[at + 1].first_row > goal.enough
+}
+
+// An extent is a stretch of leaves that are full enough, with no jump between them. This says which
+// leaves are in one that's at least a range long.
+fn in_long_extent(leaves: [Child], goal: Goal) -> List<Bool> {
+  var is_inside = List.filled(leaves.size, false), start = 0
+  for at in 0..leaves.size {
+    if is_jump(leaves, at) { start = at }
+    if not is_full_enough(leaves, goal, at) { start = at + 1 }
+
+    length = at + 1 - start
+    if length == goal.range { is_inside[start..at].fill(true) }
+    if length >= goal.range { is_inside[at] = true }
+  }
+
+  is_inside
+}
+
+// Returns the longest stretches of leaves that aren't settled.
+pub fn gaps(is_settled: [Bool]) -> List<Span> {
+  var found = List<Span>(), start = 0
+  for at in 0..=is_settled.size {
+    if at < is_settled.size and not is_settled[at] { continue }
+    if start < at { found.push(Span { start, end: at }) }
+    start = at + 1
+  }
+
+  found
+}
+
+// What lies between two long extents can't get any longer, so it's settled too once it's in order
+// and packed. Its last leaf holds whatever was left over. A lone leaf that's next to neither of its
+// neighbors isn't in order with anything.
+fn is_tidy_gap(leaves: [Child], goal: Goal, gap: Span) -> Bool {
+  if gap.end - gap.start == 1 {
+    around = leaves[max(gap.start - 1, 0)..min(gap.end + 1, leaves.size)]
+    return jumps(around) < around.size - 1
+  }
+
+  every at in gap.start + 1..gap.end {
+    not is_jump(leaves, at) and is_full_enough(leaves, goal, at - 1)
+  }
+}

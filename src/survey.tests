@@ -1,0 +1,43 @@
+import ./samples { survey_of }
+
+fn settled(pages: [Int]) -> Text {
+  survey_of(pages).is_settled.map(is_settled => if is_settled { "S" } else { "." }).join("")
+}
+
+test "a jump is any move but to the next page" {
+  expect jumps(survey_of([]).outline.leaves) == 0
+  expect jumps(survey_of([5, 6, 7]).outline.leaves) == 0
+  expect jumps(survey_of([5, 7, 6, 1, 2]).outline.leaves) == 3
+}
+
+test "a range of full leaves in order is settled, and a shorter or emptier one isn't" {
+  expect settled([]) == ""
+  expect settled([9, 1, 2, 3, 4, 7, 8, 6]) == ".SSSS..."
+  expect settled([1, 2, -3, 4, 5]) == "....."
+  expect settled([3, 2, 1]) == "..."
+}
+
+test "the tree's last leaf needn't be full" { expect settled([9, 1, 2, -3]) == ".SSS" }
+
+test "a short gap is settled once it's in order and packed" {
+  expect settled([4, 5]) == "SS"
+  expect settled([1, 2, 3, 10, -11, 5, 6, 7]) == "SSSSSSSS"
+  expect settled([1, 2, 3, -10, 11, 5, 6, 7]) == "SSS..SSS"
+}
+
+test "a lone leaf is settled only beside one of its neighbors" {
+  expect settled([1, 2, 3, -4, 7, 8, 9]) == "SSSSSSS"
+  expect settled([1, 2, 3, -6, 7, 8, 9]) == "SSSSSSS"
+  expect settled([1, 2, 3, -5, 7, 8, 9]) == "SSS.SSS"
+}
+
+test "a leaf is full enough if its next row would take it past the slack" {
+  var leaves = survey_of([1, 2]).outline.leaves
+  goal = Goal(256, fill: 90, slack: 10, range: 2)
+  expect goal.target == 224 and goal.enough == 199
+
+  leaves[0].used = 189
+  expect not is_full_enough(leaves, goal, 0)
+  leaves[0].used = 190
+  expect is_full_enough(leaves, goal, 0)
+}
