@@ -6,6 +6,8 @@ import system
 import ./budget { Budget, OverBudget }
 import ./edits { Edit }
 import ./page
+import ./report
+import ./survey { Goal, Survey }
 import ./tree
 
 // Keeps rows in a page tree, and puts its leaves back in order a little at a time.
@@ -17,13 +19,24 @@ type Command =
   | get(file: cli.File, key: Text)               // print a row's value
   | scan(file: cli.File)                         // print every row, in key order
   | check(file: cli.File)                        // look for damage
+  | map(file: cli.File, Measure)                 // show how scattered the leaves are
 
 data Create {
   page_size: page.PageSize = 4096,  // bytes in a page
 }
 
+data Measure {
+  fill: survey.Fill = 90,        // how full leaves should be
+  slack: survey.Slack = 10,      // how far below that is still full enough
+  range: survey.RangeSize = 32,  // leaves in a key range
+}
+
 Command is cli.Cli
 Create is cli.Cli { page_size as "--page-size BYTES" }
+
+Measure is cli.Cli {
+  fill as "--fill PERCENT", slack as "--slack PERCENT", range as "--range LEAVES"
+}
 
 type NoSuchRow {}
 
@@ -56,6 +69,16 @@ fn check(path: Path) {
   Console.print("ok: {rows.with_noun("row", "rows")}")
 }
 
+fn map(path: Path, options: Measure) {
+  opened = tree.open(path, :read)
+  page_size = opened.page_size()
+  surveyed = Survey(opened.outline(), Goal(page_size, options.fill, options.slack, options.range))
+  io.with_stdout(add => {
+    add(report.summary(surveyed, page_size) + report.map(surveyed) + report.legend)
+    add(report.worst_ranges(surveyed, page_size))
+  })
+}
+
 fn typed(argument: Str) -> List<u8> { system.raw_name_bytes(argument) }
 
 fn run(command: Command) {
@@ -68,6 +91,7 @@ fn run(command: Command) {
     :get(file, key) => get(file.path(), typed(key))
     :scan(file) => scan(file.path())
     :check(file) => check(file.path())
+    :map(file, options) => map(file.path(), options)
   }
 }
 

@@ -93,3 +93,13 @@ test "two commands at once act as if one ran after the other" (
 ) with scenarios {
   with_tree(12, () => check_concurrent(first.arguments, second.arguments, reads: ["scan t"]))
 }
+
+test "an empty tree has a map too" with scenarios {
+  with_tree(0, () => {
+    expect output_of("map t")
+      == "0 jumps in a full scan of 0 leaves, 0% full; 0 of 2 pages free\n       0  ++\n"
+        + report.legend
+        + "every range is in order and full enough\n"
+    expect run_command("map t --fill 101").exit_code == 2
+  })
+}
