@@ -29,6 +29,22 @@ pub fn Space.take_lowest(edit self) -> PageNumber {
   number
 }
 
+// Takes the last free page instead, which is the least likely to be in a range's way.
+pub fn Space.take_highest(edit self) -> PageNumber {
+  number = @free.pop_last() else @grow()
+  @taken.add(number)
+  number
+}
+
+// Takes this page, and returns true, if it's free or just past the end of the file.
+pub fn Space.claim_page(edit self, number: PageNumber) -> Bool {
+  require number <= @page_count
+
+  if number == @page_count { _ = @grow() } else if not @free.remove(number) { return false }
+  @taken.add(number)
+  true
+}
+
 fn Space.grow(edit self) -> PageNumber {
   @page_count += 1
   @page_count - 1

@@ -105,6 +105,73 @@ pub fn Tree.rows(self, leaf: Child) -> List<Row> {
   outline.read_leaf(@pager, leaf)
 }
 
+// Returns the leaves in key order from the one where `key` belongs, for as long as they're wanted.
+pub fn Tree.leaves_from(edit self, key: [u8], is_wanted: fn(Child) -> Bool) -> List<Child> {
+  var leaves = List<Child>(), path = @path_to(key)
+  while @child_at(path) is some(leaf) and is_wanted(leaf) {
+    leaves.push(leaf)
+    path = @path_to(@key_after(path) else break)
+  }
+
+  leaves
+}
+
+// Returns the lowest key of the next leaf.
+fn Tree.key_after(self, path: [Turn]) -> page.Key? {
+  for turn in reverse path {
+    if @branches[turn.page].children.get(turn.index + 1) is some(next) { return next.key }
+  }
+
+  none
+}
+
+// Moves a leaf or a branch to a page that the caller has taken. Its old page is then the caller's.
+pub fn Tree.move_page(edit self, from: PageNumber, to: PageNumber) {
+  node = @node(from)
+  path = @path_to(match node {
+    :leaf(rows) => rows[0].key
+    :branch(branch) => branch.children[0].key
+  })
+
+  @forget(from)
+  entries = match take node {
+    :leaf(rows) => @store_rows(to, rows)
+    :branch(branch) => @store_branch(to, branch)
+  }
+
+  if from == @root {
+    @root = to
+    return
+  }
+
+  parents = path[..path.find_where(turn => turn.page == from) else path.size]
+  if @child_at(parents)?.page != from { fail page.Damage.bad_page(from) }
+  @replace_child(parents, entries)
+}
+
+fn Tree.node(self, number: PageNumber) -> page.Node {
+  if @branches.get(number) is some(branch) { return :branch(branch) }
+  if @changed_leaves.get(number) is some(rows) { return :leaf(rows) }
+  outline.read_node(@pager, number)
+}
+
+// Puts new leaves in place of consecutive old ones. Each goes in one of their pages, or in a page
+// that the caller has taken.
+pub fn Tree.replace_leaves(
+  edit self,
+  outgoing: [Child],
+  take incoming: Map<PageNumber, List<Row>>,
+) {
+  for leaf in outgoing[1..] { @replace_child(@path_to(leaf.key), []) }
+  for leaf in outgoing {
+    if not incoming.has(leaf.page) { @release(leaf.page) }
+  }
+
+  var entries = List<Child>()
+  for number, rows in incoming { entries += @store_rows(number, rows) }
+  @replace_child(@path_to(outgoing[0].key), entries)
+}
+
 // Like `rows`, but with no copy. The caller has to store the leaf again.
 fn Tree.take_rows(edit self, leaf: Child) -> List<Row> {
   @changed_leaves.swap_remove(leaf.page) else outline.read_leaf(@pager, leaf)
@@ -219,7 +286,7 @@ fn middle(sizes: [Size]) -> Size {
   at
 }
 
-fn Tree.edit_space<R: Owned>(edit self, change: fn(edit Space) -> R) -> R {
+pub fn Tree.edit_space<R: Owned>(edit self, change: fn(edit Space) -> R) -> R {
   if @space is none { @space = Space(@outline()) }
   edit space = @space else panic("the free pages were just worked out")
   change(edit space)

@@ -1,0 +1,81 @@
+// One step of defragmenting: it repacks a few leaves' worth of rows into consecutive pages, and
+// moves whatever was in those pages to spare ones. The pages that the rows came from are the next
+// step's spares.
+import ./pack
+import ./page { Child, Key, PageNumber, Row }
+import ./tree { Tree }
+
+// Whole leaves, from the one that starts with `from` through the one that starts with `last`.
+pub data Stretch { from: Key, last: Key }
+
+pub data Progress {
+  placed: Size,    // the number of leaves that were written to consecutive pages
+  rest: Stretch?,  // the leaves that remain to be placed
+}
+
+// Places up to `max_leaves` leaves from the start of the stretch, in the pages from `first_page`
+// on. The caller commits.
+pub fn place(
+  edit tree: Tree,
+  stretch: Stretch,
+  target: Int,
+  first_page: PageNumber,
+  max_leaves: Size,
+) -> Progress {
+  require max_leaves > 0
+
+  (read_leaves, rows) = read_enough(edit tree, stretch, max_leaves * target)
+  packed = pack.pack(rows, target, max_leaves)
+  placed = packed.leaves.size
+  rest = rows[packed.row_count..]
+
+  // The last leaf that gives up rows may be left with some, and any after it is untouched.
+  last_packed = rows[packed.row_count - 1].key
+  outgoing = read_leaves.filter(leaf => leaf.key <= last_packed)
+  leftover = if read_leaves.get(outgoing.size) is some(untouched) {
+    rest[..rest.partition_point(row => row.key < untouched.key)]
+  } else {
+    rest
+  }
+
+  make_way(edit tree, first_page, placed, outgoing)
+  var incoming = Map<PageNumber, List<Row>>()
+  for offset, leaf in packed.leaves { incoming[first_page + offset] = leaf }
+  if not leftover.is_empty() {
+    home = outgoing[outgoing.size - 1].page
+    incoming[if incoming.has(home) { take_spare(edit tree) } else { home }] = leftover
+  }
+
+  tree.replace_leaves(outgoing, incoming)
+  next = rest.first() else return Progress { placed, rest: none }
+  Progress { placed, rest: Stretch { from: next.key, last: max(next.key, stretch.last) } }
+}
+
+// Reads leaves until they have more than `bytes` of rows, or the stretch ends.
+pub fn read_enough(edit tree: Tree, stretch: Stretch, bytes: Int) -> (List<Child>, List<Row>) {
+  var found = 0
+  leaves = tree.leaves_from(stretch.from, leaf => {
+    is_wanted = found <= bytes and leaf.key <= stretch.last
+    found += leaf.used
+    is_wanted
+  })
+
+  (leaves, leaves.flat_map(leaf => tree.rows(leaf)))
+}
+
+// Takes `count` consecutive pages, and moves out everything in them but the outgoing leaves.
+fn make_way(edit tree: Tree, first_page: PageNumber, count: Size, outgoing: [Child]) {
+  // The free ones are taken first, so that nothing is moved into them.
+  leaving = Set.of(outgoing.map(leaf => leaf.page))
+  var occupied = List<PageNumber>()
+  for number in first_page..first_page + count {
+    was_free = tree.edit_space((edit space) => space.claim_page(number))
+    if not was_free and not leaving.has(number) { occupied.push(number) }
+  }
+
+  for number in occupied { tree.move_page(number, take_spare(edit tree)) }
+}
+
+fn take_spare(edit tree: Tree) -> PageNumber {
+  tree.edit_space((edit space) => space.take_highest())
+}
