@@ -1,0 +1,48 @@
+// The stretches of the file that a run may write leaves to: every page but the header and the
+// settled leaves. What's in those pages now can be moved out of the way.
+import ./page { PageNumber }
+import ./survey { Survey }
+
+pub data Hole { start: PageNumber, size: Size }
+
+// They're in the file's order. The last one reaches its end, and is there even if it's empty.
+pub type Holes { pub readonly all: List<Hole> }
+
+pub fn Holes.new(surveyed: Survey) -> Holes {
+  var is_fixed = List.filled(surveyed.outline.page_count, false)
+  for at, leaf in surveyed.outline.leaves {
+    if surveyed.is_settled[at] { is_fixed[leaf.page] = true }
+  }
+
+  var all = List<Hole>(), start = 1
+  for number in 1..is_fixed.size {
+    if not is_fixed[number] { continue }
+    if start < number { all.push(Hole { start, size: number - start }) }
+    start = number + 1
+  }
+
+  Holes { all: all + [Hole { start, size: is_fixed.size - start }] }
+}
+
+pub fn Holes.has(self, number: PageNumber) -> Bool {
+  before = @all.get(@all.partition_point(hole => hole.start <= number) - 1) else return false
+  number < before.start + before.size
+}
+
+pub fn Holes.starting_at(self, start: PageNumber) -> Hole? {
+  hole = try @all.get(@all.partition_point(hole => hole.start < start))
+  if hole.start == start and hole.size > 0 { hole } else { none }
+}
+
+// Lets the last hole reach this far, if it doesn't already.
+pub fn Holes.extend_to(edit self, page_count: Size) {
+  edit last = @all[@all.size - 1]
+  last.size = max(last.size, page_count - last.start)
+}
+
+// Notes that leaves have been placed at the start of a hole.
+pub fn Holes.fill(edit self, start: PageNumber, count: Size) {
+  edit hole = @all[@all.partition_point(hole => hole.start < start)]
+  if hole.start != start { panic("leaves are placed at the start of a hole") }
+  hole = Hole { start: start + count, size: hole.size - count }
+}

@@ -1,0 +1,14 @@
+import ./samples { survey_of }
+
+test "the holes are all the pages that no settled leaf is in" {
+  var holes = Holes(survey_of([3, 4, 5, 7, 1, 9, 10, 11]))
+  expect holes.all.map(hole => (hole.start, hole.size)) == [(1, 2), (6, 3), (12, 0)]
+  expect List.filled_by(14, i => i).filter(number => holes.has(number)) == [1, 2, 6, 7, 8]
+  expect holes.starting_at(7) is none and holes.starting_at(12) is none
+
+  holes.extend_to(14)
+  holes.fill(1, 2)
+  holes.fill(6, 1)
+  expect List.filled_by(15, i => i).filter(number => holes.has(number)) == [7, 8, 12, 13]
+  expect holes.starting_at(7) == Hole { start: 7, size: 2 } and holes.starting_at(3) is none
+}

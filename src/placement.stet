@@ -1,0 +1,40 @@
+// Decides where some leaves should go, and whether that's worth the writes.
+import ./holes { Hole, Holes }
+import ./page { PageNumber }
+
+pub data Candidate {
+  leaves_now: Size,
+  leaves_packed: Size,    // exact up to a range's length, and an estimate beyond that
+  jumps_now: Size,        // including those from the previous leaf and to the next
+  previous: PageNumber?,  // where the leaves on either side are
+  next: PageNumber?,
+}
+
+pub type Placement = at(PageNumber) | no_gain | no_room
+
+// If the hole is too small, the leaves that don't fit are placed separately. Such a hole is only
+// used if it continues the previous leaves, or holds a whole range, so what goes in it is settled.
+pub fn choose(holes: Holes, candidate: Candidate, range: Size) -> Placement {
+  following = holes.starting_at((candidate.previous else 0) + 1)
+  first_fit = holes.all.first_where(hole => hole.size >= candidate.leaves_packed)
+  largest = holes.all.max_by(hole => hole.size)
+
+  var choices = List<Hole>()
+  if following is some(hole) { choices.push(hole) }
+  if first_fit is some(hole) { choices.push(hole) }
+  if largest is some(hole) and hole.size >= range { choices.push(hole) }
+
+  best = choices.min_by(hole => candidate.jumps_in(hole)) else return :no_room
+  is_gain = candidate.leaves_packed > range
+    or candidate.leaves_packed < candidate.leaves_now
+    or candidate.jumps_in(best) < candidate.jumps_now
+  if is_gain { :at(best.start) } else { :no_gain }
+}
+
+// The jumps that there would be, if one more hole takes any leaves that don't fit in this one.
+fn Candidate.jumps_in(self, hole: Hole) -> Int {
+  fits = @leaves_packed <= hole.size
+  jumps_in = @previous is some(previous) and previous + 1 != hole.start
+  jumps_out = @next is some(next) and not (fits and hole.start + @leaves_packed == next)
+  Int(jumps_in) + Int(not fits) + Int(jumps_out)
+}
