@@ -1,0 +1,75 @@
+// The order in which a run takes the ranges: worst first, but with neighbors joined if the budget
+// covers them all, since each separate piece costs a scan one more jump.
+import ./budget { Budget }
+import ./ranges
+import ./step { Stretch }
+import ./survey { Span, Survey }
+
+// The keys are what a run goes by, since the span's positions change with every step.
+data Planned { rank: Size, span: Span, stretch: Stretch, cost: Size }
+
+pub type Plan {
+  waiting: Deque<Planned>,  // worst first
+  chosen: Deque<Stretch> = Deque(),
+}
+
+// A cautious guess at the pages that are written for each leaf that's placed: two for its page, one
+// for what was there and two for that one's parent, and a share of each step's header and branches.
+fn cost_per_leaf(spare: Size) -> Size { 5 + 12.ceil_div(spare) }
+
+pub fn Plan.new(surveyed: Survey, spare: Size) -> Plan {
+  require spare > 0
+
+  leaves = surveyed.outline.leaves
+  var waiting = Deque<Planned>()
+  for rank, range in ranges.worst_first(surveyed) {
+    span = range.span
+    stretch = Stretch { from: leaves[span.start].key, last: leaves[span.end - 1].key }
+    cost = range.bytes.ceil_div(surveyed.goal.target) * cost_per_leaf(spare)
+    waiting.push_back(Planned { rank, span, stretch, cost })
+  }
+
+  Plan { waiting }
+}
+
+pub fn Plan.next(edit self, budget: Budget) -> Stretch? {
+  if @chosen.is_empty() {
+    for joined in join_neighbors(@take_affordable(budget)) { @chosen.push_back(joined.stretch) }
+  }
+
+  @chosen.pop_front()
+}
+
+// Makes an unfinished stretch the next one.
+pub fn Plan.put_back(edit self, take stretch: Stretch) { @chosen.push_front(stretch) }
+
+// Takes the worst range, and as many more as the budget is likely to cover.
+fn Plan.take_affordable(edit self, budget: Budget) -> List<Planned> {
+  var taken = List<Planned>(), cost = 0
+  while @waiting.pop_front() is some(planned) {
+    cost += planned.cost
+    if not taken.is_empty() and not budget.allows(cost) {
+      @waiting.push_front(planned)
+      break
+    }
+
+    taken.push(planned)
+  }
+
+  taken
+}
+
+fn join_neighbors(pieces: [Planned]) -> List<Planned> {
+  var joined = List<Planned>()
+  for piece in pieces.sorted_by(piece => piece.span.start) {
+    if edit joined.last() is some(last) and last.span.end == piece.span.start {
+      last.rank = min(last.rank, piece.rank)
+      last.span.end = piece.span.end
+      last.stretch.last = piece.stretch.last
+    } else {
+      joined.push(piece)
+    }
+  }
+
+  joined.sorted_by(piece => piece.rank)
+}
