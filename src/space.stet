@@ -22,6 +22,8 @@ pub fn Space.new(outline: Outline) -> Space {
   Space { page_count: outline.page_count, free }
 }
 
+pub fn Space.pages_in_use(self) -> Size { @page_count - @free.size() }
+
 // Takes the first free page, or adds one to the file if there's none.
 pub fn Space.take_lowest(edit self) -> PageNumber {
   number = @free.pop_first() else @grow()

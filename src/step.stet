@@ -52,7 +52,7 @@ pub fn place(
 }
 
 // Reads leaves until they have more than `bytes` of rows, or the stretch ends.
-pub fn read_enough(edit tree: Tree, stretch: Stretch, bytes: Int) -> (List<Child>, List<Row>) {
+fn read_enough(edit tree: Tree, stretch: Stretch, bytes: Int) -> (List<Child>, List<Row>) {
   var found = 0
   leaves = tree.leaves_from(stretch.from, leaf => {
     is_wanted = found <= bytes and leaf.key <= stretch.last

@@ -100,6 +100,25 @@ pub fn Tree.commit(edit self, edit budget: Budget) {
   if edit @space is some(space) { space.note_commit() }
 }
 
+// Forgets everything since the last commit.
+pub fn Tree.discard(edit self) {
+  @root = @pager.header.root
+  @branches.clear()
+  @changed_branches.clear()
+  @changed_leaves.clear()
+  @space = none
+}
+
+// Lets others use the file during `wait`, which has to follow a commit. Returns true if they
+// changed it.
+pub fn Tree.give_way<E>(edit self, wait: fn() fails E) -> Bool {
+  @pager.unlock()
+  wait()
+  was_changed = @pager.relock()
+  if was_changed { @discard() }
+  was_changed
+}
+
 pub fn Tree.rows(self, leaf: Child) -> List<Row> {
   if @changed_leaves.get(leaf.page) is some(rows) { return rows }
   outline.read_leaf(@pager, leaf)
@@ -114,6 +133,18 @@ pub fn Tree.leaves_from(edit self, key: [u8], is_wanted: fn(Child) -> Bool) -> L
   }
 
   leaves
+}
+
+// Returns the last leaf whose lowest key is below this one.
+pub fn Tree.leaf_before(edit self, key: [u8]) -> Child? {
+  leaf = try @child_at(@path_to_last(child => child.key[..] < key))
+  if leaf.key[..] < key { leaf } else { none }
+}
+
+// Returns the first leaf whose lowest key is above this one, which has to be in the tree.
+pub fn Tree.leaf_after(edit self, key: [u8]) -> Child? {
+  next_key = try @key_after(@path_to(key))
+  @child_at(@path_to(next_key))
 }
 
 // Returns the lowest key of the next leaf.
@@ -178,13 +209,16 @@ fn Tree.take_rows(edit self, leaf: Child) -> List<Row> {
 }
 
 // Finds the leaf where `key` belongs.
-fn Tree.path_to(edit self, key: [u8]) -> List<Turn> {
+fn Tree.path_to(edit self, key: [u8]) -> List<Turn> { @path_to_last(child => child.key[..] <= key) }
+
+// Finds the last leaf that's low enough, or the first leaf if none is.
+fn Tree.path_to_last(edit self, is_low_enough: fn(Child) -> Bool) -> List<Turn> {
   if not @branches.has(@root) { @branches[@root] = outline.read_root(@pager) }
 
   var path = List<Turn>(), number = @root
   loop {
     branch = @branches[number]
-    index = max(branch.children.partition_point(child => child.key[..] <= key) - 1, 0)
+    index = max(branch.children.partition_point(is_low_enough) - 1, 0)
     path.push(Turn { page: number, index })
     if branch.level == 1 { return path }
 

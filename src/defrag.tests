@@ -1,0 +1,164 @@
+import random
+import system { FakeDisk }
+import ./samples { Model, scan }
+
+with Fs, Disk, FileInfo, FileControl = FakeDisk.new()
+
+type SmallSlack = Int where 0 <= it <= 20
+type SmallRange = Int where 2 <= it <= 8
+type SmallSpare = Int where 1 <= it <= 6
+
+data Settings {
+  fill: survey.Fill = 90,
+  slack: SmallSlack = 10,
+  range: SmallRange = 4,
+  spare: SmallSpare = 3,
+}
+
+fn Settings.start(self, limit: Size?) -> Run {
+  Run(tree.open("tree", :write), Goal(256, @fill, @slack, @range), @spare, limit)
+}
+
+fn layout() -> List<Child> { tree.open("tree", :read).outline().leaves }
+
+fn random_tree(edit rng: random.Rng, puts: Size) -> Model {
+  tree.create("tree", 256)
+  var model = Model {}
+  model.edit_randomly(edit rng, 1000, puts)
+  model
+}
+
+// The pages of every `range` leaves that are in order and full enough, with their contents. It's
+// worked out from the rows, in the slow way.
+fn good_pages(settings: Settings) -> Map<Int, List<u8>> {
+  opened = tree.open("tree", :read)
+  leaves = opened.outline().leaves
+  sizes = leaves.map(leaf => opened.rows(leaf).map(row => 4 + row.key.size + row.value.size))
+  var good = Map<Int, List<u8>>()
+  for start in 0..=leaves.size - settings.range {
+    is_good = every at in start..start + settings.range {
+      leaves[at].page == leaves[start].page + at - start
+        and (at == leaves.size - 1
+          or 100 * (sizes[at].sum() + sizes[at + 1][0]) > 249 * (settings.fill - settings.slack))
+    }
+
+    if not is_good { continue }
+    for leaf in leaves[start..start + settings.range] { good[leaf.page] = page_bytes(leaf.page) }
+  }
+
+  good
+}
+
+fn page_bytes(number: Int) -> List<u8> { Fs.files["tree"][number * 256..(number + 1) * 256] }
+
+fn expect_left_alone(good: Map<Int, List<u8>>) {
+  in_use = Set.of(layout().map(leaf => Int(leaf.page)))
+  for number, contents in good { expect in_use.has(number) and page_bytes(number) == contents }
+}
+
+fn pages_in_use() -> Size {
+  outline = tree.open("tree", :read).outline()
+  1 + outline.branches.size + outline.leaves.size
+}
+
+fn branch_pages() -> Set<Size> { Set.of(tree.open("tree", :read).outline().branches) }
+
+// Makes a run, and checks the rules after each of its steps. Returns the number of steps.
+fn checked_run(settings: Settings, limit: Size?, model: Model) -> Size {
+  good = good_pages(settings)
+  rows = model.scan()
+  writes_before = Disk.write_at.calls.size
+  var file_pages = Fs.files["tree"].size / 256, most_in_use = pages_in_use()
+  var branches = branch_pages(), run = settings.start(limit)
+
+  ending = run.finish(() => {
+    expect scan() == rows
+    expect_left_alone(good)
+
+    // A run may use its spare pages on top of the most that the tree has needed since it began, and
+    // a step may need one more for each branch that it puts in a new page.
+    needed = most_in_use + settings.spare + branch_pages().difference(branches).size
+    expect Fs.files["tree"].size / 256 <= max(file_pages, needed)
+    (file_pages, branches) = (Fs.files["tree"].size / 256, branch_pages())
+    most_in_use = max(most_in_use, pages_in_use())
+  })
+
+  expect Disk.write_at.calls.size - writes_before == run.budget.spent
+  if limit is some(pages) { expect run.budget.spent <= pages }
+  if ending is :over_budget(needed) {
+    expect limit is some(pages) and run.budget.spent + needed > pages
+  }
+
+  run.steps
+}
+
+data Round { puts: u8, deletes: u8, budget: u8? }
+type Rounds = List<Round> where it.size <= 4
+
+test "the rules hold through rounds of edits and runs" (
+  seed: u32,
+  settings: Settings,
+  rounds: Rounds,
+) {
+  var rng = random.new(seed), model = random_tree(edit rng, 150)
+  for round in rounds {
+    _ = checked_run(settings, round.budget.map(pages => Size(pages)), model)
+    model.edit_randomly(edit rng, 1000, round.puts / 4, round.deletes)
+  }
+
+  _ = checked_run(settings, none, model)
+  expect checked_run(settings, none, model) == 0
+}
+
+test "with no budget, a scattered tree ends with no jumps, at the chosen fullness" {
+  var rng = random.new(1), model = random_tree(edit rng, 400)
+  expect survey.jumps(layout()) > 50
+
+  settings = Settings { fill: each(30, 70, 100), range: 8, spare: each(1, 6) }
+  _ = checked_run(settings, none, model)
+  leaves = layout()
+  expect survey.jumps(leaves) == 0
+  for at in 1..leaves.size {
+    expect 100 * leaves[at - 1].used <= 249 * settings.fill
+    expect 100 * (leaves[at - 1].used + leaves[at].first_row) > 249 * settings.fill
+  }
+}
+
+test "a small budget goes to the worst range" {
+  var rng = random.new(1), model = random_tree(edit rng, 600)
+  var opened = tree.open("tree", :write), unlimited = Budget(none)
+  for id in 500..700 {
+    if id % 4 == 0 { continue }
+    opened.delete(samples.key_of(id))
+    _ = model.rows.remove(samples.key_of(id))
+  }
+
+  opened.commit(edit unlimited)
+  _ = take opened
+
+  before = layout()
+  expect checked_run(Settings {}, 40, model) > 0
+  keys_after = Set.of(layout().map(leaf => (leaf.key, leaf.used)))
+  repacked = before.filter(leaf => not keys_after.has((leaf.key, leaf.used)))
+  expect repacked.size > 4
+  expect repacked.all(leaf => samples.key_of(480) <= leaf.key <= samples.key_of(720))
+}
+
+test "edits between the steps are kept, and good ranges are left alone" (
+  seed: u32,
+  settings: Settings,
+) {
+  var rng = random.new(seed), model = random_tree(edit rng, 150)
+  var good = good_pages(settings), run = settings.start(none)
+  _ = run.finish(() => {
+    expect scan() == model.scan()
+    expect_left_alone(good)
+    if rng.below(4) > 0 {
+      model.edit_randomly(edit rng, 1000, rng.below(3), rng.below(40))
+      good = good_pages(settings)
+    }
+  })
+
+  _ = take run
+  expect scan() == model.scan()
+}
