@@ -3,7 +3,9 @@
 import cli
 import io
 import system
+import tasks
 import ./budget { Budget, OverBudget }
+import ./defrag { Run }
 import ./edits { Edit }
 import ./page
 import ./report
@@ -20,6 +22,7 @@ type Command =
   | scan(file: cli.File)                         // print every row, in key order
   | check(file: cli.File)                        // look for damage
   | map(file: cli.File, Measure)                 // show how scattered the leaves are
+  | defrag(file: cli.File, Measure, Pace)        // repack the worst ranges, and put them in order
 
 data Create {
   page_size: page.PageSize = 4096,  // bytes in a page
@@ -31,12 +34,25 @@ data Measure {
   range: survey.RangeSize = 32,  // leaves in a key range
 }
 
+data Pace {
+  budget: Size?,             // the most pages to write, journal included (no limit by default)
+  spare: defrag.Spare = 16,  // spare pages, and so leaves in a step
+  pause: Duration = 2ms,     // time for other commands after each step
+}
+
 Command is cli.Cli
+
+Pace is cli.Cli {
+  budget as "--budget PAGES", spare as "--spare PAGES", pause as "--pause TIME"
+}
+
 Create is cli.Cli { page_size as "--page-size BYTES" }
 
 Measure is cli.Cli {
   fill as "--fill PERCENT", slack as "--slack PERCENT", range as "--range LEAVES"
 }
+
+fn Measure.goal(self, page_size: page.PageSize) -> Goal { Goal(page_size, @fill, @slack, @range) }
 
 type NoSuchRow {}
 
@@ -72,11 +88,28 @@ fn check(path: Path) {
 fn map(path: Path, options: Measure) {
   opened = tree.open(path, :read)
   page_size = opened.page_size()
-  surveyed = Survey(opened.outline(), Goal(page_size, options.fill, options.slack, options.range))
+  surveyed = Survey(opened.outline(), options.goal(page_size))
   io.with_stdout(add => {
     add(report.summary(surveyed, page_size) + report.map(surveyed) + report.legend)
     add(report.worst_ranges(surveyed, page_size))
   })
+}
+
+fn defragment(path: Path, measure: Measure, pace: Pace) {
+  opened = tree.open(path, :write)
+  page_size = opened.page_size()
+  var maintenance = Run(opened, measure.goal(page_size), pace.spare, pace.budget)
+  print_survey("before", maintenance.survey(), page_size)
+
+  ending = maintenance.finish(() => { _ = tasks.sleep(pace.pause) })
+  print_survey("after", maintenance.survey(), page_size)
+  Console.print(report.legend + report.outcome(ending, maintenance.steps, maintenance.budget))
+}
+
+fn print_survey(title: Str, surveyed: Survey, page_size: page.PageSize) {
+  io.with_stdout(
+    add => add("{title}: " + report.summary(surveyed, page_size) + report.map(surveyed))
+  )
 }
 
 fn typed(argument: Str) -> List<u8> { system.raw_name_bytes(argument) }
@@ -92,6 +125,7 @@ fn run(command: Command) {
     :scan(file) => scan(file.path())
     :check(file) => check(file.path())
     :map(file, options) => map(file.path(), options)
+    :defrag(file, measure, pace) => defragment(file.path(), measure, pace)
   }
 }
 

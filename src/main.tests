@@ -1,6 +1,8 @@
 // These tests run the real main on a simulated machine.
+import random
 import server/scenarios {
-  CommandResult, check_all_or_nothing, check_concurrent, read_file_bytes, run_command, write_file,
+  CommandResult, check_all_or_nothing, check_concurrent, main_host, read_file_bytes, run_command,
+  start_command, wait, write_file,
 }
 
 fn output_of(arguments: Str, input: [u8] = []) -> Text {
@@ -15,7 +17,9 @@ fn refusal(exit_code: Int, message: Str) -> CommandResult {
 
 // Puts the keys from 0 up to `rows`, in a scrambled order.
 fn scrambled_puts(rows: Size, value: Str = "x".repeat(40)) -> Text {
-  List.filled_by(rows, i => "put\t{(i * 7919 % rows).zero_pad(5)}\t{value}\n").join("")
+  var lines = List.filled_by(rows, i => "put\t{i.zero_pad(5)}\t{value}\n"), rng = random.new(1)
+  rng.shuffle(edit lines)
+  lines.join("")
 }
 
 // Runs a scene in which the file `t` is a tree of small pages.
@@ -101,5 +105,75 @@ test "an empty tree has a map too" with scenarios {
         + report.legend
         + "every range is in order and full enough\n"
     expect run_command("map t --fill 101").exit_code == 2
+  })
+}
+
+test "a run prints both maps, and a second one writes nothing" with scenarios {
+  with_tree(60, () => {
+    rows = output_of("scan t")
+    expect output_of("defrag t") == """
+      before: 15 jumps in a full scan of 17 leaves, 69% full; 0 of 21 pages free
+             0  ++awqphtdeymgkbvnjs++
+      after: 0 jumps in a full scan of 15 leaves, 78% full; 5 of 22 pages free
+             0  +ABDFGIKMNPRTUWY.....+
+      {report.legend}wrote 34 pages in 1 step; finished
+
+      """
+    expect output_of("scan t") == rows
+
+    bytes = read_file_bytes("t")
+    expect output_of("defrag t").ends_with("wrote 0 pages in 0 steps; finished\n")
+    expect read_file_bytes("t") == bytes
+  })
+}
+
+test "a budget that's too small for any step changes nothing" with scenarios {
+  with_tree(60, () => {
+    bytes = read_file_bytes("t")
+    expect output_of("defrag t --budget 5")
+      .ends_with("wrote 0 pages of 5 allowed in 0 steps; stopped, as the next step would write 8\n")
+    expect read_file_bytes("t") == bytes
+  })
+}
+
+test "whatever fails in a run, the rows are the same, and the next run finishes" with scenarios {
+  with_tree(30, () => {
+    rows = output_of("scan t")
+    simulate(() => { _ = run_command("defrag t --spare 3") })
+    expect output_of("scan t") == rows
+
+    expect output_of("defrag t --spare 3").contains("after: 0 jumps")
+    main_host().power_loss()
+    expect output_of("scan t") == rows
+  })
+}
+
+test "a run's recovery can fail too" with scenarios {
+  // A run that's interrupted may leave the same rows in other pages, so the bytes aren't compared.
+  with_tree(12, () => check_all_or_nothing("defrag t --spare 2", reads: ["scan t"], ignored_files: [
+    "t",
+  ]))
+}
+
+test "edits and scans get their turn while two runs are under way" with scenarios {
+  with_tree(120, () => {
+    rows = output_of("scan t")
+    simulate(only: [], () => {
+      runs = [
+        start_command("defrag t --spare 2 --pause 1s"),
+        start_command("defrag t --spare 1 --pause 1s"),
+      ]
+      var added = ""
+      for i in 0..4 {
+        wait(1s)
+        expect output_of("put t new{i} row") == ""
+        added += "new{i}\trow\n"
+        expect output_of("scan t") == rows + added
+      }
+
+      expect not output_of("map t").starts_with("0 jumps")
+      for process in runs { expect process.wait_for_exit(1h) == 0 }
+      expect output_of("scan t") == rows + added
+    })
   })
 }

@@ -1,5 +1,7 @@
-// Draws a survey for people to read.
+// Describes a survey or a run for people to read.
 import printf
+import ./budget { Budget }
+import ./defrag { Ending }
 import ./page { PageSize }
 import ./ranges { Range }
 import ./survey { Survey }
@@ -82,4 +84,15 @@ fn range_line(surveyed: Survey, range: Range, page_size: PageSize) -> Text {
   leaves = range.leaf_count().with_noun("leaf", "leaves")
   full = percent_full(range.bytes, range.leaf_count(), page_size)
   "  from \"{key}\": {leaves}, {full}% full, {range.jumps.with_noun("jump", "jumps")}\n"
+}
+
+pub fn outcome(ending: Ending, steps: Size, budget: Budget) -> Text {
+  allowed = if budget.limit is some(limit) { " of {limit.with_commas()} allowed" } else { "" }
+  reason = match ending {
+    :finished => "finished"
+    :no_room(count) => "finished, but found no room for {count.with_noun("range", "ranges")}"
+    :over_budget(needed) => "stopped, as the next step would write {needed.with_commas()}"
+  }
+
+  "wrote {budget.spent.with_noun("page", "pages")}{allowed} in {steps.with_noun("step", "steps")}; {reason}"
 }
