@@ -162,3 +162,26 @@ test "edits between the steps are kept, and good ranges are left alone" (
   _ = take run
   expect scan() == model.scan()
 }
+
+type SmallBudget = Int where 24 <= it <= 60
+
+test "runs that can't afford a whole range still get the job done" (
+  seed: u32,
+  settings: Settings,
+  budget: SmallBudget,
+) {
+  var rng = random.new(seed), model = random_tree(edit rng, 150), runs = 0
+  while checked_run(settings, budget, model) > 0 {
+    runs += 1
+    expect runs <= 300
+  }
+
+  expect checked_run(settings, none, model) == 0
+}
+
+test "the smallest runs cut the jumps to about one for each range" {
+  var rng = random.new(1), model = random_tree(edit rng, 400)
+  settings = Settings { range: 8 }
+  for _ in 0..150 { _ = checked_run(settings, 20, model) }
+  expect survey.jumps(layout()) <= layout().size / 6
+}

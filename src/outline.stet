@@ -5,6 +5,7 @@ import ./pager { Pager }
 // Where everything is. A page that's neither a branch nor a leaf here is free.
 pub data Outline {
   page_count: Size,
+  bookmark: PageNumber? = none,
   branches: List<PageNumber> = [],
   leaves: List<Child> = [],  // in key order
 }
@@ -36,7 +37,7 @@ pub fn read_leaf(pager: Pager, entry: Child) -> List<Row> {
 // Reads every branch, and no leaf.
 pub fn read(pager: Pager) -> Outline {
   root = read_root(pager)
-  var outline = Outline { page_count: pager.header.page_count }
+  var outline = Outline { page_count: pager.header.page_count, bookmark: pager.header.bookmark }
   var is_used = List.filled(outline.page_count, false)
   is_used[0] = true
   is_used[pager.header.root] = true

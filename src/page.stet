@@ -2,7 +2,7 @@
 // branch or free. Numbers are little-endian.
 //
 //     any page   checksum:4 body padding
-//     header     magic:8 page_size:4 page_count:4 root:4 generation:8
+//     header     magic:8 page_size:4 page_count:4 root:4 bookmark:4 generation:8
 //     leaf       0:1 count:2 (key_size:2 key value_size:2 value)...
 //     branch     level:1 count:2 (key_size:2 key page:4 used:2 first_row:2)...
 import crc
@@ -41,7 +41,8 @@ pub data Header {
   page_size: PageSize,
   page_count: Size,
   root: PageNumber,
-  generation: u64 = 0,  // changes with every commit
+  bookmark: PageNumber? = none,  // the last leaf that was placed in a range that's unfinished
+  generation: u64 = 0,           // changes with every commit
 }
 
 pub type Damage = not_a_tree | bad_page(PageNumber)
@@ -184,6 +185,7 @@ pub fn Header.encode(self) -> List<u8> {
     image.put_le32(u32(@page_size))
     image.put_le32(u32(@page_count))
     image.put_le32(u32(@root))
+    image.put_le32(u32(@bookmark else 0))
     image.put_le64(@generation)
   })
 }
@@ -202,7 +204,9 @@ fn read_header(page_size: PageSize, fields: [u8]) -> Header {
   var input = cursor.new(fields)
   page_count = input.le32()
   root = input.le32()
-  Header { page_size, page_count, root, generation: input.le64() }
+  marked = input.le32()
+  bookmark: PageNumber? = if marked == 0 { none } else { marked }
+  Header { page_size, page_count, root, bookmark, generation: input.le64() }
 }
 
 pub fn decode_header(image: [u8]) -> Header {

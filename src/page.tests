@@ -9,7 +9,14 @@ test "a leaf, a branch and a header read back" {
   branch = Branch { level: 1, children: [leaf_entry(7, rows), leaf_entry(9, [row("c", "")])] }
   expect decode_node(3, 256, encode_branch(3, 256, branch)) == :branch(branch)
 
-  header = Header { page_size: 512, page_count: max_page_count, root: 3, generation: 1 << 40 }
+  header = Header {
+    page_size: 512,
+    page_count: max_page_count,
+    root: 3,
+    bookmark: 9,
+    generation: 1 << 40,
+  }
+
   expect decode_header(header.encode()) == header
 }
 

@@ -77,16 +77,15 @@ pub fn Pager.read(self, number: PageNumber) -> List<u8> {
 // `were_free` held nothing before, so they aren't journaled.
 pub fn Pager.commit(
   edit self,
-  root: PageNumber,
-  page_count: Size,
+  changed: Header,
   take pages: List<PageImage>,
   were_free: Set<PageNumber>,
   edit budget: Budget,
 ) {
-  require page_count >= @header.page_count
+  require changed.page_size == @header.page_size, changed.page_count >= @header.page_count
 
   page_size = @header.page_size
-  header = Header { page_size, page_count, root, generation: @header.generation +% 1 }
+  header = Header { ..changed, generation: @header.generation +% 1 }
   pages.push(PageImage { number: 0, image: header.encode() })
   pages.sort_by(written => written.number)
 
@@ -98,9 +97,9 @@ pub fn Pager.commit(
 
   commit = Commit {
     old_size: @header.page_count * page_size,
-    new_size: page_count * page_size,
+    new_size: header.page_count * page_size,
     undo: @unfinished.map((number, image) => PageImage { number, image }),
-    journal: as_pages(journal.encode(page_size, saved), page_size, page_count),
+    journal: as_pages(journal.encode(page_size, saved), page_size, header.page_count),
     pages,
   }
 

@@ -11,7 +11,12 @@ fn filled(number: PageNumber, byte: u8) -> PageImage {
 fn create_sample() {
   create("tree", 256, page.Branch { level: 1, children: [] })
   var pager = open("tree", :write), budget = Budget(none)
-  pager.commit(1, 3, [filled(1, 1), filled(2, 1)], Set.of([2]), edit budget)
+  pager.commit(
+    Header { ..pager.header, page_count: 3 },
+    [filled(1, 1), filled(2, 1)],
+    Set.of([2]),
+    edit budget,
+  )
 }
 
 // Overwrites every page, and adds one.
@@ -19,7 +24,12 @@ fn overwrite(byte: u8, edit budget: Budget) {
   var pager = open("tree", :write)
   count = pager.header.page_count
   pages = List.filled_by(count, i => filled(i + 1, byte))
-  pager.commit(1, count + 1, pages, Set.of([count]), edit budget)
+  pager.commit(
+    Header { ..pager.header, page_count: count + 1 },
+    pages,
+    Set.of([count]),
+    edit budget,
+  )
 }
 
 fn contents() -> List<List<u8>> {

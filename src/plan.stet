@@ -1,5 +1,6 @@
 // The order in which a run takes the ranges: worst first, but with neighbors joined if the budget
-// covers them all, since each separate piece costs a scan one more jump.
+// covers them all, since each separate piece costs a scan one more jump. A range that an earlier
+// run had only just begun comes before any other.
 import ./budget { Budget }
 import ./ranges
 import ./step { Stretch }
@@ -22,7 +23,8 @@ pub fn Plan.new(surveyed: Survey, spare: Size) -> Plan {
 
   leaves = surveyed.outline.leaves
   var waiting = Deque<Planned>()
-  for rank, range in ranges.worst_first(surveyed) {
+  in_turn = ranges.worst_first(surveyed).sorted_by(range => range.span.start != surveyed.resume_at)
+  for rank, range in in_turn {
     span = range.span
     stretch = Stretch { from: leaves[span.start].key, last: leaves[span.end - 1].key }
     cost = range.bytes.ceil_div(surveyed.goal.target) * cost_per_leaf(spare)

@@ -47,6 +47,8 @@ pub fn place(
   }
 
   tree.replace_leaves(outgoing, incoming)
+  tree.bookmark = if rest.is_empty() { none } else { first_page + placed - 1 }
+
   next = rest.first() else return Progress { placed, rest: none }
   Progress { placed, rest: Stretch { from: next.key, last: max(next.key, stretch.last) } }
 }

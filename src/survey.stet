@@ -20,18 +20,25 @@ pub fn Goal.new(page_size: page.PageSize, fill: Fill, slack: Slack, range: Range
 }
 
 // `is_settled` says, for each leaf in key order, whether a run has to leave it alone.
-pub data Survey { outline: Outline, goal: Goal, is_settled: List<Bool> }
+pub data Survey {
+  outline: Outline,
+  goal: Goal,
+  is_settled: List<Bool>,
+  resume_at: Size?,  // the leaf that comes next in an extent that an earlier run left too short
+}
 
 // The leaves at positions `start..end` in key order.
 pub data Span { start: Size, end: Size } where start < end
 
 pub fn Survey.new(take outline: Outline, goal: Goal) -> Survey {
   var is_settled = in_long_extent(outline.leaves, goal)
+  started = started_extent(outline, goal, is_settled)
+  if started is some(extent) { is_settled[extent.start..extent.end].fill(true) }
   for gap in gaps(is_settled) {
     if is_tidy_gap(outline.leaves, goal, gap) { is_settled[gap.start..gap.end].fill(true) }
   }
 
-  Survey { outline, goal, is_settled }
+  Survey { outline, goal, is_settled, resume_at: started?.end }
 }
 
 // Returns true if a scan has to jump to reach this leaf from the one before.
@@ -64,6 +71,22 @@ fn in_long_extent(leaves: [Child], goal: Goal) -> List<Bool> {
   }
 
   is_inside
+}
+
+// Finds the short extent that ends at the bookmark. It's kept and continued, since runs that can't
+// afford a whole range would otherwise undo each other's work forever. Edits may have left the
+// bookmark on any page, which does no harm.
+fn started_extent(outline: Outline, goal: Goal, is_in_long_extent: [Bool]) -> Span? {
+  leaves = outline.leaves
+  last = try leaves.find_where(leaf => leaf.page == outline.bookmark)
+  if is_in_long_extent[last] or not is_full_enough(leaves, goal, last) { return none }
+
+  var start = last
+  while start > 0 and not is_jump(leaves, start) and is_full_enough(leaves, goal, start - 1) {
+    start -= 1
+  }
+
+  Span { start, end: last + 1 }
 }
 
 // Returns the longest stretches of leaves that aren't settled.

@@ -41,3 +41,12 @@ test "a leaf is full enough if its next row would take it past the slack" {
   leaves[0].used = 190
   expect is_full_enough(leaves, goal, 0)
 }
+
+test "a short extent that ends at the bookmark is kept, and resumed" {
+  plain = survey_of([9, 1, 2, 7, 5])
+  marked = Survey(Outline { ..plain.outline, bookmark: 2 }, plain.goal)
+  expect marked.is_settled == [false, true, true, false, false] and marked.resume_at == 3
+
+  stale = Survey(Outline { ..plain.outline, bookmark: 3 }, plain.goal)
+  expect stale.is_settled == plain.is_settled and stale.resume_at is none
+}

@@ -12,6 +12,7 @@ import ./space { Space }
 pub type Tree {
   pager: Pager,
   root: PageNumber,
+  pub bookmark: PageNumber?,                  // kept in the header for the defragmenter
   branches: Map<PageNumber, Branch> = Map(),  // every branch that has been read or changed
   changed_branches: Set<PageNumber> = Set(),
   changed_leaves: Map<PageNumber, List<Row>> = Map(),
@@ -38,7 +39,7 @@ pub fn create(path: Path, page_size: PageSize) {
 
 pub fn open(path: Path, access: Access) -> Tree {
   opened = pager.open(path, access)
-  Tree { root: opened.header.root, pager: opened }
+  Tree { root: opened.header.root, bookmark: opened.header.bookmark, pager: opened }
 }
 
 pub fn Tree.page_size(self) -> PageSize { @pager.header.page_size }
@@ -94,7 +95,8 @@ pub fn Tree.commit(edit self, edit budget: Budget) {
     pages.push(PageImage { number, image })
   }
 
-  @pager.commit(@root, page_count, pages, @space?.taken else Set(), edit budget)
+  header = page.Header { ..@pager.header, page_count, root: @root, bookmark: @bookmark }
+  @pager.commit(header, pages, @space?.taken else Set(), edit budget)
   @changed_leaves.clear()
   @changed_branches.clear()
   if edit @space is some(space) { space.note_commit() }
@@ -103,6 +105,7 @@ pub fn Tree.commit(edit self, edit budget: Budget) {
 // Forgets everything since the last commit.
 pub fn Tree.discard(edit self) {
   @root = @pager.header.root
+  @bookmark = @pager.header.bookmark
   @branches.clear()
   @changed_branches.clear()
   @changed_leaves.clear()
