@@ -1,5 +1,6 @@
 // A run of the defragmenter. It works in passes: each surveys the tree, and goes through the ranges
 // that need work, one committed step at a time.
+import io
 import ./budget { Budget, OverBudget }
 import ./holes { Holes }
 import ./pack
@@ -38,6 +39,12 @@ pub fn Run.survey(self) -> Survey { Survey(@tree.outline(), @goal) }
 
 // Calls `pause` after each step, with the file unlocked.
 pub fn Run.finish<E>(edit self, pause: fn() fails E) -> Ending {
+  // Every write is charged to the budget, so what's reported as spent is never too low.
+  claim io.File.write_at.calls.size <= @budget.spent - old @budget.spent
+  claim if old @budget.limit is some(limit) {
+    io.File.write_at.calls.size <= limit - old @budget.spent
+  }
+
   loop {
     surveyed = @survey()
     var pass = Pass { plan: Plan(surveyed, @spare), holes: Holes(surveyed) }

@@ -96,6 +96,18 @@ fn map(path: Path, options: Measure) {
 }
 
 fn defragment(path: Path, measure: Measure, pace: Pace) {
+  // A run makes no more writes than its budget, and has no other way to change the file's pages.
+  claim if pace.budget is some(limit) { io.File.write_at.calls.size <= limit }
+  claim never uses files except [
+    files.read,
+    io.open_to_write,
+    io.File.write_at,
+    io.File.resize,
+    io.File.sync,
+    io.File.lock,
+    io.File.unlock,
+  ]
+
   opened = tree.open(path, :write)
   page_size = opened.page_size()
   var maintenance = Run(opened, measure.goal(page_size), pace.spare, pace.budget)

@@ -26,6 +26,8 @@ data Commit {
   pages: List<PageImage>,
 }
 
+fn Commit.write_count(self) -> Size { @undo.size + @journal.size + @pages.size }
+
 // Makes a file whose only page, after the header, is the root.
 pub fn create(path: Path, page_size: PageSize, root: page.Branch) {
   header = Header { page_size, page_count: 2, root: 1 }
@@ -103,7 +105,8 @@ pub fn Pager.commit(
     pages,
   }
 
-  write_commit(@file, page_size, commit, edit budget)
+  budget.spend(commit.write_count())
+  write_commit(@file, page_size, commit)
   @header = header
   @unfinished = Map()
 }
@@ -117,13 +120,10 @@ fn as_pages(bytes: [u8], page_size: PageSize, first: PageNumber) -> List<PageIma
   pages
 }
 
-fn write_commit(file: io.File, page_size: PageSize, commit: Commit, edit budget: Budget) {
-  // Every write is of one page at most, and has been paid for.
+fn write_commit(file: io.File, page_size: PageSize, commit: Commit) {
+  // Every write is of one page at most, and is counted.
   claim before io.File.write_at(_, _, bytes) { bytes.size <= page_size }
-  claim io.File.write_at.calls.size <= budget.spent - old budget.spent
-  claim budget.limit == old budget.limit
-
-  budget.spend(commit.undo.size + commit.journal.size + commit.pages.size)
+  claim io.File.write_at.calls.size <= commit.write_count()
 
   // Clear up after a commit that was cut short. Its journal may not have reached the disk yet.
   if file.size() > commit.old_size {
