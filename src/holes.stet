@@ -9,13 +9,31 @@ pub data Hole { start: PageNumber, size: Size }
 pub type Holes { pub readonly all: List<Hole> }
 
 pub fn Holes.new(surveyed: Survey) -> Holes {
+  // No hole takes in the header or a settled leaf.
+  claim every hole in result.all { hole.start > 0 }
+  claim every at, leaf in surveyed.outline.leaves {
+    if surveyed.is_settled[at] {
+      every hole in result.all { not (hole.start <= leaf.page < hole.start + hole.size) }
+    }
+  }
+
   var is_fixed = List.filled(surveyed.outline.page_count, false)
   for at, leaf in surveyed.outline.leaves {
+    invariant every done, earlier in surveyed.outline.leaves[..at] {
+      if surveyed.is_settled[done] { earlier.page < is_fixed.size and is_fixed[earlier.page] }
+    }
+
     if surveyed.is_settled[at] { is_fixed[leaf.page] = true }
   }
 
   var all = List<Hole>(), start = 1
   for number in 1..is_fixed.size {
+    invariant 0 < start <= number and every inside in start..number { not is_fixed[inside] }
+    invariant every hole in all {
+      hole.start + hole.size <= number
+        and every inside in hole.start..hole.start + hole.size { not is_fixed[inside] }
+    }
+
     if not is_fixed[number] { continue }
     if start < number { all.push(Hole { start, size: number - start }) }
     start = number + 1

@@ -8,7 +8,7 @@ pub data Outline {
   bookmark: PageNumber? = none,
   branches: List<PageNumber> = [],
   leaves: List<Child> = [],  // in key order
-}
+} where page_count > 0
 
 pub fn read_node(pager: Pager, number: PageNumber) -> page.Node {
   page.decode_node(number, pager.header.page_size, pager.read(number))

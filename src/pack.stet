@@ -22,6 +22,11 @@ pub fn pack(rows: [Row], target: Int, max_leaves: Size) -> Packed {
     leaf.size == 1 or (leaf.size > 1 and bytes_of(leaf) <= target)
   }
 
+  // A leaf is only closed when the next row would take it past the target.
+  claim every at in 1..result.leaves.size {
+    bytes_of(result.leaves[at - 1]) + bytes_of(result.leaves[at][..1]) > target
+  }
+
   var packed = Packed {}
   while packed.leaves.size < max_leaves and packed.row_count < rows.size {
     rest = rows[packed.row_count..]

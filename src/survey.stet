@@ -25,12 +25,36 @@ pub data Survey {
   goal: Goal,
   is_settled: List<Bool>,
   resume_at: Size?,  // the leaf that comes next in an extent that an earlier run left too short
-}
+} where is_settled.size == outline.leaves.size
 
 // The leaves at positions `start..end` in key order.
 pub data Span { start: Size, end: Size } where start < end
 
+// The leaves at `start..end` are in consecutive pages, and none has room for the next one's first
+// row.
+spec fn is_ordered_and_full(leaves: [Child], enough: Int, start: Int, end: Int) -> Bool {
+  0 <= start <= end <= leaves.size
+    and (every at in start + 1..end { leaves[at].page == leaves[at - 1].page + 1 })
+    and every at in start..min(end, leaves.size - 1) {
+      leaves[at].used + leaves[at + 1].first_row > enough
+    }
+}
+
+// Every such stretch that's a range long, among the first `count` leaves, is marked.
+spec fn marks_good_ranges(marks: [Bool], leaves: [Child], goal: Goal, count: Int) -> Bool {
+  marks.size == leaves.size and every start in 0..=count - goal.range {
+    if is_ordered_and_full(leaves, goal.enough, start, start + goal.range) {
+      every at in start..start + goal.range { marks[at] }
+    }
+  }
+}
+
 pub fn Survey.new(take outline: Outline, goal: Goal) -> Survey {
+  claim result.outline == old outline and result.goal == goal
+  claim marks_good_ranges(
+    result.is_settled, result.outline.leaves, goal, result.outline.leaves.size,
+  )
+
   var is_settled = in_long_extent(outline.leaves, goal)
   started = started_extent(outline, goal, is_settled)
   if started is some(extent) { is_settled[extent.start..extent.end].fill(true) }
@@ -48,6 +72,8 @@ pub fn is_jump(leaves: [Child], at: Size) -> Bool {
 
 // The number of jumps that a scan of these leaves makes.
 pub fn jumps(leaves: [Child]) -> Size {
+  claim result == range_list(1, leaves.size).count(at => leaves[at].page != leaves[at - 1].page + 1)
+
   var count = 0
   for at in 0..leaves.size { count += Int(is_jump(leaves, at)) }
   count
@@ -60,8 +86,19 @@ fn is_full_enough(leaves: [Child], goal: Goal, at: Size) -> Bool {
 // An extent is a stretch of leaves that are full enough, with no jump between them. This says which
 // leaves are in one that's at least a range long.
 fn in_long_extent(leaves: [Child], goal: Goal) -> List<Bool> {
+  claim marks_good_ranges(result, leaves, goal, leaves.size)
+
   var is_inside = List.filled(leaves.size, false), start = 0
   for at in 0..leaves.size {
+    invariant 0 <= start <= at and marks_good_ranges(is_inside, leaves, goal, at)
+    invariant every earlier in 0..start {
+      not is_ordered_and_full(leaves, goal.enough, earlier, at)
+    }
+
+    invariant if at - start >= goal.range {
+      every inside in start..at { is_inside[inside] }
+    }
+
     if is_jump(leaves, at) { start = at }
     if not is_full_enough(leaves, goal, at) { start = at + 1 }
 
