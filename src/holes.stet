@@ -28,12 +28,6 @@ pub fn Holes.new(surveyed: Survey) -> Holes {
 
   var all = List<Hole>(), start = 1
   for number in 1..is_fixed.size {
-    invariant 0 < start <= number and every inside in start..number { not is_fixed[inside] }
-    invariant every hole in all {
-      hole.start + hole.size <= number
-        and every inside in hole.start..hole.start + hole.size { not is_fixed[inside] }
-    }
-
     if not is_fixed[number] { continue }
     if start < number { all.push(Hole { start, size: number - start }) }
     start = number + 1

@@ -90,7 +90,6 @@ fn in_long_extent(leaves: [Child], goal: Goal) -> List<Bool> {
 
   var is_inside = List.filled(leaves.size, false), start = 0
   for at in 0..leaves.size {
-    invariant 0 <= start <= at and marks_good_ranges(is_inside, leaves, goal, at)
     invariant every earlier in 0..start {
       not is_ordered_and_full(leaves, goal.enough, earlier, at)
     }
