@@ -23,9 +23,9 @@ fn scrambled_puts(rows: Size, value: Str = "x".repeat(40)) -> Text {
 }
 
 // Runs a scene in which the file `t` is a tree of small pages.
-fn with_tree(rows: Size, scene: fn()) {
+fn with_tree(rows: Size, page_size: Size = 256, scene: fn()) {
   scenarios.run(main, autostart: false, () => {
-    expect output_of("create t --page-size 256") == ""
+    expect output_of("create t --page-size {page_size}") == ""
     expect output_of("apply t", scrambled_puts(rows)) == ""
     scene()
   })
@@ -82,6 +82,20 @@ test "damage is reported" with scenarios {
 
 test "whatever fails, a batch of edits happens completely or not at all" with scenarios {
   with_tree(12, () => check_all_or_nothing("apply t", scrambled_puts(30, "new"), reads: ["scan t"]))
+}
+
+// A failed sync loses whole blocks of the disk, which small pages share and these don't.
+test "whatever fails in a run on large pages, a later edit survives a power cut" with scenarios {
+  with_tree(0, page_size: 4096, () => {
+    expect output_of("apply t", scrambled_puts(16, "x".repeat(900))) == ""
+    rows = output_of("scan t")
+    simulate(() => { _ = run_command("defrag t --spare 3 --fill 50") })
+
+    added = List.filled_by(5, i => "new{i}\t{"y".repeat(900)}\n")
+    expect output_of("apply t", added.map(line => "put\t{line}").join("")) == ""
+    main_host().power_loss()
+    expect output_of("scan t") == rows + added.join("")
+  })
 }
 
 table Concurrent | arguments: Str {

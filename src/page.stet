@@ -45,13 +45,14 @@ pub data Header {
   generation: u64 = 0,           // changes with every commit
 }
 
-pub type Damage = not_a_tree | bad_page(PageNumber)
+pub type Damage = not_a_tree | bad_page(PageNumber) | bad_journal
 
 Damage is Shown {
   fn text(self) -> LogLine {
     match self {
       :not_a_tree => "this isn't a tree file"
       :bad_page(number) => "page {number} is damaged"
+      :bad_journal => "the journal at the file's end doesn't belong to it"
     }
   }
 }

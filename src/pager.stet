@@ -57,7 +57,13 @@ fn lock_and_load(file: io.File, access: Access) -> (Header, Map<PageNumber, List
 
   pages_present = file.size() / header.page_size
   if pages_present < header.page_count { fail Damage.bad_page(pages_present) }
+  if not unfinished.is_empty() and not is_journal_of(header, unfinished) { fail Damage.bad_journal }
   (header, unfinished)
+}
+
+// Every commit saves the header, and only pages that the file already had.
+fn is_journal_of(header: Header, saved: Map<PageNumber, List<u8>>) -> Bool {
+  saved.has(0) and saved.all((number, _) => number < header.page_count)
 }
 
 pub fn Pager.unlock(self) { @file.unlock() }

@@ -100,3 +100,11 @@ test "a file that has lost its end is damaged" {
   io.open_to_write("tree").resize(700)
   expect contents() fails Damage.bad_page(2)
 }
+
+test "a whole journal that no commit could have written is damage" {
+  create_sample()
+  header = PageImage { number: 0, image: open("tree", :read).read(0) }
+  saved: List<PageImage> = if each(false, true) { [filled(1, 2)] } else { [header, filled(9, 2)] }
+  io.open_to_write("tree").add(journal.encode(256, saved))
+  expect contents() fails Damage.bad_journal
+}
