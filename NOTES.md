@@ -5,9 +5,13 @@ SPEC.md is a brief, so these are decisions that the owner may want to change.
 
 - **How long must an ordered stretch be to count as a range?** Any one leaf is trivially in order,
   so there has to be a least length. It's `--range`, 32 leaves by default. A shorter stretch may be
-  moved with its scattered neighbors, or moved out of another range's way.
+  moved with its scattered neighbors, or moved out of another range's way, unless it's all that lies
+  between two settled ranges or the tree's ends.
 - **What does the budget count?** Every page that the run writes: leaves, branches, the header, the
-  journal, and undoing a step that an earlier kill left half done.
+  journal, and undoing a commit that an earlier kill left half done.
+- **Should the file shrink?** It doesn't. Pages that a run frees are reused by later edits.
+- **Are rows larger than a quarter of a page needed?** They're refused, as there are no overflow
+  pages. The largest page size allows 16,384 bytes.
 
 ## Rules that must always hold
 1. A scan returns the same rows in the same order after every step of a run, and after a kill or a
@@ -17,5 +21,23 @@ SPEC.md is a brief, so these are decisions that the owner may want to change.
 4. I can edit between a run's steps, and an edit that succeeded is never lost. One that's cut short
    happens completely or not at all.
 5. A run works inside the file, which grows by only a few spare pages beyond what the rows need.
-6. Runs get the job done, even with small budgets, and then write nothing more.
+6. Runs get the job done, even with budgets that cover only one step, and then write nothing more.
 7. A damaged page is reported, and never shown as rows.
+
+## Other rules
+- A leaf is full enough if taking the next row would put it past `--fill` less `--slack`.
+- A range is worse the more jumps it has per leaf, and the more of its leaves repacking would save.
+- Repacking also spreads out scattered leaves that are fuller than `--fill`, which can grow the file.
+- A short range is left as it is if moving it would save neither a jump nor a leaf, as with the two
+  halves of one split leaf. `map` still lists it.
+- A range that fits in no hole is left as it is, and the run says so.
+- If a run stops before it has placed `--range` leaves of a range, the next run continues there first.
+- A run that sees edits goes through its ranges once, and leaves what they scattered to the next.
+- While a commit is under way, or after it's killed, its journal makes the file longer. Readers see
+  past it, and the next commit removes it. If that's too much for a run's budget, the run stops and
+  says how many pages it needs.
+- Commands wait for the file's lock with no time limit. A scan holds it until all its output is
+  taken, so feed edits from a scan to `apply`, which reads its input first, and not to `put`.
+- A key can't hold a tab or a newline, and a value can't hold a newline. Either may be empty.
+- Deleting a row that isn't there succeeds, and `apply` skips empty lines.
+- An edit that fails with a disk error may still have happened.
