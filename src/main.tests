@@ -141,6 +141,25 @@ test "a run prints both maps, and a second one writes nothing" with scenarios {
   })
 }
 
+test "a run leaves ordered leaves, and the halves of a split one, where they are" with scenarios {
+  with_tree(0, () => {
+    value = "v".repeat(48)
+    ids = List.filled_by(14, i => 10 * (i + 1)) + [11, 12, 31, 32, 51, 52, 71, 72, 91, 92]
+    expect output_of("apply t", ids.map(id => "put\t{id.zero_pad(3)}\t{value}\n").join("")) == ""
+    idle = "{report.legend}wrote 0 pages of 500 allowed in 0 steps; finished\n"
+
+    ordered =
+      "0 jumps in a full scan of 6 leaves, 88% full; 0 of 8 pages free\n       0  ++AEINRV\n"
+    expect output_of("defrag t --range 2 --budget 500") == "before: {ordered}after: {ordered}{idle}"
+
+    expect output_of("put t 053 {value}") == ""
+    split = "2 jumps in a full scan of 7 leaves, 78% full; 0 of 9 pages free\n       0  ++ADhOSWl\n"
+    expect output_of("defrag t --range 2 --budget 500") == "before: {split}after: {split}{idle}"
+    expect output_of("scan t")
+      == (ids + [53]).sorted().map(id => "{id.zero_pad(3)}\t{value}\n").join("")
+  })
+}
+
 test "a budget that's too small for any step changes nothing" with scenarios {
   with_tree(60, () => {
     bytes = read_file_bytes("t")
