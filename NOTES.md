@@ -1,17 +1,7 @@
 # Notes
 
 ## Open questions
-SPEC.md is a brief, so these are decisions that the owner may want to change.
-
-- **How long must an ordered stretch be to count as a range?** Any one leaf is trivially in order,
-  so there has to be a least length. It's `--range`, 32 leaves by default. A shorter stretch may be
-  moved with its scattered neighbors, or moved out of another range's way, unless it's all that lies
-  between two settled ranges or the tree's ends.
-- **What does the budget count?** Every page that the run writes: leaves, branches, the header, the
-  journal, and undoing a commit that an earlier kill left half done.
-- **Should the file shrink?** It doesn't. Pages that a run frees are reused by later edits.
-- **Are rows larger than a quarter of a page needed?** They're refused, as there are no overflow
-  pages. The largest page size allows 16,384 bytes.
+None.
 
 ## Rules that must always hold
 1. A scan returns the same rows in the same order after every step of a run, and after a kill or a
@@ -23,8 +13,16 @@ SPEC.md is a brief, so these are decisions that the owner may want to change.
 5. A run works inside the file, which grows by only a few spare pages beyond what the rows need.
 6. Runs get the job done, even with budgets that cover only one step, and then write nothing more.
 7. A damaged page is reported, and never shown as rows.
+8. If no edits come between its steps, a run never leaves more jumps than it found, beyond one for
+   each leaf by which it changes the number of leaves, and an allowance of 5.
 
 ## Other rules
+- `--range` is the least length of an ordered range. A shorter stretch may be moved with its
+  scattered neighbors, or moved out of another range's way, unless it's all that lies between two
+  settled ranges or the tree's ends.
+- The budget counts every page that the run writes: leaves, branches, the header, the journal, and
+  undoing a commit that an earlier kill left half done.
+- A run doesn't shrink the file. Pages that it frees are reused by later edits.
 - A leaf is full enough if taking the next row would put it past `--fill` less `--slack`.
 - A range is worse the more jumps it has per leaf, and the more of its leaves repacking would save.
 - Repacking also spreads out scattered leaves that are fuller than `--fill`, which can grow the file.

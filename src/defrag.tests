@@ -63,10 +63,22 @@ fn pages_in_use() -> Size {
 
 fn branch_pages() -> Set<Size> { Set.of(tree.open("tree", :read).outline().branches) }
 
+// The ticket's limit, with the allowance that README.md gives. It shares no code with a run.
+fn expect_no_more_scattered(before: [Child], after: [Child]) {
+  expect count_jumps(after) <= count_jumps(before) + (after.size - before.size).abs() + 5
+}
+
+fn count_jumps(leaves: [Child]) -> Size {
+  List
+    .filled_by(leaves.size, at => at > 0 and leaves[at].page != leaves[at - 1].page + 1)
+    .count(is_jump => is_jump)
+}
+
 // Makes a run, and checks the rules after each of its steps. Returns the number of steps.
 fn checked_run(settings: Settings, limit: Size?, model: Model) -> Size {
   good = good_pages(settings)
   rows = model.scan()
+  before = layout()
   writes_before = Disk.write_at.calls.size
   var file_pages = Fs.files["tree"].size / 256, most_in_use = pages_in_use()
   var branches = branch_pages(), run = settings.start(limit)
@@ -74,6 +86,7 @@ fn checked_run(settings: Settings, limit: Size?, model: Model) -> Size {
   ending = run.finish(() => {
     expect scan() == rows
     expect_left_alone(good)
+    if limit is not none { expect_no_more_scattered(before, layout()) }
 
     // A run may use its spare pages on top of the most that the tree has needed since it began, and
     // a step may need one more for each branch that it puts in a new page.
@@ -83,6 +96,7 @@ fn checked_run(settings: Settings, limit: Size?, model: Model) -> Size {
     most_in_use = max(most_in_use, pages_in_use())
   })
 
+  expect_no_more_scattered(before, run.survey().outline.leaves)
   expect Disk.write_at.calls.size - writes_before == run.budget.spent
   if limit is some(pages) { expect run.budget.spent <= pages }
   if ending is :over_budget(needed) {
@@ -108,6 +122,18 @@ test "the rules hold through rounds of edits and runs" (
 
   _ = checked_run(settings, none, model)
   expect checked_run(settings, none, model) == 0
+}
+
+// A tree that was once in order has few jumps for a run to save, and many that it could add.
+test "the rules hold on a tree in service, whatever fill it had before" (
+  seed: u32,
+  settings: Settings,
+) {
+  var rng = random.new(seed), model = random_tree(edit rng, 400)
+  fill = if rng.below(2) == 0 { settings.fill } else { 30 + rng.below(71) }
+  _ = Settings { fill, spare: 6 }.start(none).finish(() => {})
+  model.edit_randomly(edit rng, 1000, rng.below(10), rng.below(300))
+  for _ in 0..2 { _ = checked_run(settings, rng.below(300), model) }
 }
 
 test "with no budget, a scattered tree ends with no jumps, at the chosen fullness" {
