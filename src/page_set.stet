@@ -60,7 +60,7 @@ fn PageSet.block_with(self, number: PageNumber) -> Block? {
 
 fn PageSet.take_block_with(edit self, number: PageNumber) -> Block? {
   block = try @block_with(number)
-  _ = @blocks.remove(block.first + block.size - 1)
+  _ = @blocks.remove(Size(block.first + block.size - 1))
   _ = @by_size.remove((block.size, block.first))
   @size -= block.size
   block

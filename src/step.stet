@@ -1,8 +1,10 @@
 // One step of defragmenting: it repacks a few leaves' worth of rows into consecutive pages, and
-// moves whatever was in those pages to spare ones. The pages that the rows came from are the next
-// step's spares.
+// moves whatever was in those pages to spare ones, or to the pages that the rows came from. The
+// rest of those are the next step's spares.
+import ./eviction
 import ./pack
 import ./page { Child, Key, PageNumber, Row }
+import ./page_set { PageSet }
 import ./tree { Tree }
 
 // Whole leaves, from the one that starts with `from` through the one that starts with `last`.
@@ -38,7 +40,12 @@ pub fn place(
     rest
   }
 
-  make_way(edit tree, first_page, placed, outgoing)
+  var vacated = PageSet()
+  for leaf in outgoing[..outgoing.size - Int(not leftover.is_empty())] {
+    if not (first_page <= leaf.page < first_page + placed) { vacated.add(leaf.page) }
+  }
+
+  eviction.make_way(edit tree, first_page, placed, outgoing, edit vacated)
   var incoming = Map<PageNumber, List<Row>>()
   for offset, leaf in packed.leaves { incoming[first_page + offset] = leaf }
   if not leftover.is_empty() {
@@ -46,7 +53,7 @@ pub fn place(
     incoming[if incoming.has(home) { take_spare(edit tree) } else { home }] = leftover
   }
 
-  tree.replace_leaves(outgoing, incoming)
+  tree.replace_leaves(outgoing, incoming, vacated)
   tree.bookmark = if rest.is_empty() { none } else { first_page + placed - 1 }
 
   next = rest.first() else return Progress { placed, rest: none }
@@ -63,19 +70,6 @@ fn read_enough(edit tree: Tree, stretch: Stretch, bytes: Int) -> (List<Child>, L
   })
 
   (leaves, leaves.flat_map(leaf => tree.rows(leaf)))
-}
-
-// Takes `count` consecutive pages, and moves out everything in them but the outgoing leaves.
-fn make_way(edit tree: Tree, first_page: PageNumber, count: Size, outgoing: [Child]) {
-  // The free ones are taken first, so that nothing is moved into them.
-  leaving = Set.of(outgoing.map(leaf => leaf.page))
-  var occupied = List<PageNumber>()
-  for number in first_page..first_page + count {
-    was_free = tree.edit_space((edit space) => space.claim_page(number))
-    if not was_free and not leaving.has(number) { occupied.push(number) }
-  }
-
-  for number in occupied { tree.move_page(number, take_spare(edit tree)) }
 }
 
 fn take_spare(edit tree: Tree) -> PageNumber {

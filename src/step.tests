@@ -44,3 +44,36 @@ test "steps sweep a tree into order, and a scan is the same after each" (
     if swept.get(at + 1) is some(next) { expect leaf.used + next.first_row > target }
   }
 }
+
+// Each leaf has three rows of 68 bytes.
+fn tree_in_order(leaves: Size) -> Tree {
+  tree.create("tree", 256)
+  var opened = tree.open("tree", :write), budget = Budget(none)
+  for id in 0..3 * leaves {
+    opened.put(Row { key: copy id.zero_pad(2).bytes, value: List.filled(62, u8('v')) })
+  }
+
+  opened.commit(edit budget)
+  found = opened.outline().leaves
+  whole = Stretch { from: found[0].key, last: found[found.size - 1].key }
+  _ = place(edit opened, whole, 204, 1, leaves)
+  opened.commit(edit budget)
+  opened
+}
+
+test "leaves that are moved out of the way stay in order" {
+  var opened = tree_in_order(18), budget = Budget(none), next_page = 1
+  leaves = opened.outline().leaves
+  spare = each(1, 2, 6)
+  var rest: Stretch? = Stretch { from: leaves[12].key, last: leaves[17].key }
+  while rest is some(stretch) {
+    progress = place(edit opened, stretch, 204, next_page, spare)
+    opened.commit(edit budget)
+    next_page += progress.placed
+    rest = progress.rest
+  }
+
+  swapped = opened.outline().leaves
+  expect swapped[12].page == 1
+  expect survey.jumps(swapped[..6]) == 0 and survey.jumps(swapped) == 2
+}

@@ -6,6 +6,7 @@ import ./budget { Budget }
 import ./journal { PageImage }
 import ./outline { Outline }
 import ./page { Branch, Child, PageNumber, PageSize, Row }
+import ./page_set { PageSet }
 import ./pager { Access, Pager }
 import ./space { Space }
 
@@ -29,6 +30,9 @@ Refusal is Shown {
     }
   }
 }
+
+// Where the leaves on either side of some others are.
+pub data Neighbors { previous: PageNumber? = none, next: PageNumber? = none }
 
 // One branch on the way from the root to a leaf, and which of its children comes next.
 data Turn { page: PageNumber, index: Size }
@@ -138,6 +142,12 @@ pub fn Tree.leaves_from(edit self, key: [u8], is_wanted: fn(Child) -> Bool) -> L
   leaves
 }
 
+// `first` and `last` are the lowest keys of the leaves in between.
+pub fn Tree.neighbors(edit self, first: [u8], last: [u8]) -> Neighbors {
+  previous = @leaf_before(first)?.page
+  Neighbors { previous, next: @leaf_after(last)?.page }
+}
+
 // Returns the last leaf whose lowest key is below this one.
 pub fn Tree.leaf_before(edit self, key: [u8]) -> Child? {
   leaf = try @child_at(@path_to_last(child => child.key[..] < key))
@@ -159,9 +169,9 @@ fn Tree.key_after(self, path: [Turn]) -> page.Key? {
   none
 }
 
-// Moves a leaf or a branch to a page that the caller has taken. Its old page is then the caller's.
-pub fn Tree.move_page(edit self, from: PageNumber, to: PageNumber) {
-  node = @node(from)
+// Moves the node in `from` to a page that the caller has taken, or whose leaf it's about to
+// replace. Its old page is then the caller's.
+pub fn Tree.move_page(edit self, take node: page.Node, from: PageNumber, to: PageNumber) {
   path = @path_to(match node {
     :leaf(rows) => rows[0].key
     :branch(branch) => branch.children[0].key
@@ -183,22 +193,23 @@ pub fn Tree.move_page(edit self, from: PageNumber, to: PageNumber) {
   @replace_child(parents, entries)
 }
 
-fn Tree.node(self, number: PageNumber) -> page.Node {
+pub fn Tree.node(self, number: PageNumber) -> page.Node {
   if @branches.get(number) is some(branch) { return :branch(branch) }
   if @changed_leaves.get(number) is some(rows) { return :leaf(rows) }
   outline.read_node(@pager, number)
 }
 
 // Puts new leaves in place of consecutive old ones. Each goes in one of their pages, or in a page
-// that the caller has taken.
+// that the caller has taken. Of their pages, those in `vacated` are released.
 pub fn Tree.replace_leaves(
   edit self,
   outgoing: [Child],
   take incoming: Map<PageNumber, List<Row>>,
+  vacated: PageSet,
 ) {
   for leaf in outgoing[1..] { @replace_child(@path_to(leaf.key), []) }
   for leaf in outgoing {
-    if not incoming.has(leaf.page) { @release(leaf.page) }
+    if vacated.has(leaf.page) { @release(leaf.page) }
   }
 
   var entries = List<Child>()
