@@ -14,7 +14,8 @@ None.
 6. Runs get the job done, even with budgets that cover only one step, and then write nothing more.
 7. A damaged page is reported, and never shown as rows.
 8. If no edits come between its steps, a run never leaves more jumps than it found, beyond one for
-   each leaf by which it changes the number of leaves, and an allowance of 5.
+   each leaf by which it changes the number of leaves, and an allowance of 5. That holds
+   after every step too, except in a run with no budget and nothing settled, which ends with no jumps.
 
 ## Other rules
 - `--range` is the least length of an ordered range. A shorter stretch may be moved with its
@@ -29,6 +30,8 @@ None.
 - A short range is left as it is if moving it would save neither a jump nor a leaf, as with the two
   halves of one split leaf. `map` still lists it.
 - A range that fits in no hole is left as it is, and the run says so.
+- A run stops if even a step of one leaf would pass the limit on jumps. It then says that it found no
+  room for the ranges that are left, and the next run carries on, with or without a budget.
 - If a run stops before it has placed `--range` leaves of a range, the next run continues there first.
 - A run that sees edits goes through its ranges once, and leaves what they scattered to the next.
 - While a commit is under way, or after it's killed, its journal makes the file longer. Readers see

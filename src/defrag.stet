@@ -8,6 +8,7 @@ import ./page { Child, PageNumber }
 import ./placement { Candidate }
 import ./plan { Plan }
 import ./ranges
+import ./scatter { Added }
 import ./step { Progress, Stretch }
 import ./survey { Goal, Survey }
 import ./tree { Tree }
@@ -17,7 +18,7 @@ pub type Spare = Int where 1 <= it <= page.max_page_count, "must be from 1 to 42
 
 pub type Ending =
   | finished
-  | no_room(ranges: Size)      // some ranges found no hole between the settled leaves
+  | no_room(ranges: Size)      // some ranges found no hole, or none within the limit on jumps
   | over_budget(needed: Size)  // even a step of one leaf would write more than is left
 
 pub type Run {
@@ -26,10 +27,21 @@ pub type Run {
   spare: Spare,
   pub readonly budget: Budget,
   pub readonly steps: Size = 0,
-  step_size: Size,  // `spare`, until the budget runs low
+  pub readonly added: Added = Added {},
+  step_size: Size,  // `spare`, unless a step has just been refused
+}
+  // Wherever a run with a budget stops, the jumps that its steps have added are within the limit.
+  claim if @budget.limit is not none { @added.jumps <= @added.leaves.abs() + 5 }
+
+type Pass {
+  plan: Plan,
+  holes: Holes,
+  is_whole_tree: Bool,  // no leaf is settled
+  ranges_without_room: Size = 0,
+  saw_edits: Bool = false,
 }
 
-type Pass { plan: Plan, holes: Holes, ranges_without_room: Size = 0, saw_edits: Bool = false }
+type TooManyJumps {}
 
 pub fn Run.new(take tree: Tree, goal: Goal, spare: Spare, limit: Size?) -> Run {
   Run { tree, goal, spare, budget: Budget(limit), step_size: spare }
@@ -47,19 +59,25 @@ pub fn Run.finish<E>(edit self, pause: fn() fails E) -> Ending {
 
   loop {
     surveyed = @survey()
-    var pass = Pass { plan: Plan(surveyed, @spare), holes: Holes(surveyed) }
+    is_whole_tree = not surveyed.is_settled.has(true)
+    var pass = Pass { plan: Plan(surveyed, @spare), holes: Holes(surveyed), is_whole_tree }
     steps_before = @steps
-    @make_pass(edit pass, pause) catch OverBudget(e) { return :over_budget(e.needed) }
-
-    // A pass can open up room for another. But edits could supply new work forever.
-    if @steps == steps_before or pass.saw_edits {
-      return if pass.ranges_without_room > 0 {
-        :no_room(pass.ranges_without_room)
-      } else {
-        :finished
+    @make_pass(edit pass, pause) catch e {
+      return match e {
+        OverBudget(refusal) => :over_budget(refusal.needed)
+        // Going on to another range would lose the bookmark, which the next run needs.
+        TooManyJumps(_) => ending_without(ranges.worst_first(@survey()).size)
+        else => fail e
       }
     }
+
+    // A pass can open up room for another. But edits could supply new work forever.
+    if @steps == steps_before or pass.saw_edits { return ending_without(pass.ranges_without_room) }
   }
+}
+
+fn ending_without(ranges_left: Size) -> Ending {
+  if ranges_left > 0 { :no_room(ranges_left) } else { :finished }
 }
 
 fn Run.make_pass<E>(edit self, edit pass: Pass, pause: fn() fails E) {
@@ -105,18 +123,13 @@ fn Run.candidate(edit self, stretch: Stretch, leaves: [Child]) -> Candidate {
     pack.pack(rows, @goal.target, rows.size).leaves.size
   }
 
-  previous = @tree.leaf_before(stretch.from)
-  next = @tree.leaf_after(stretch.last)
-  var around = copy leaves
-  if previous is some(leaf) { around.insert(0, leaf) }
-  if next is some(leaf) { around.push(leaf) }
-
+  around = @tree.neighbors(stretch.from, stretch.last)
   Candidate {
     leaves_now: leaves.size,
     leaves_packed,
-    jumps_now: survey.jumps(around),
-    previous: previous?.page,
-    next: next?.page,
+    jumps_now: around.jumps_through(leaves.map(leaf => leaf.page)),
+    previous: around.previous,
+    next: around.next,
   }
 }
 
@@ -131,7 +144,7 @@ fn Run.move<E>(
 ) {
   var rest: Stretch? = stretch, next_page = first_page
   while rest is some(remaining) and pass.holes.starting_at(next_page) is some(hole) {
-    progress = @commit_step(remaining, next_page, hole.size)
+    progress = @commit_step(remaining, next_page, hole.size, pass.is_whole_tree)
     pass.holes.fill(next_page, progress.placed)
     next_page += progress.placed
     rest = progress.rest
@@ -148,19 +161,47 @@ fn Run.move<E>(
   if rest is some(remaining) { pass.plan.put_back(remaining) }
 }
 
-// A step's cost is only known once it has been worked out, so one that's too dear is tried again at
-// half the size.
-fn Run.commit_step(edit self, stretch: Stretch, first_page: PageNumber, room: Size) -> Progress {
+// A step's writes and jumps are only known once it has been worked out, so one that has too many is
+// tried again at half the size.
+fn Run.commit_step(
+  edit self,
+  stretch: Stretch,
+  first_page: PageNumber,
+  room: Size,
+  is_whole_tree: Bool,
+) -> Progress {
+  // Nothing is committed before the limit on jumps has been checked.
+  claim before Tree.commit(_, _) {
+    (is_whole_tree and old @budget.limit is none) or last Added.is_allowed(_) returned true
+  }
+
+  claim if succeeds { @added == (old @added).plus(result.added) }
+
+  // A sweep of the whole tree ends with no jumps, so it may add any number on the way.
+  is_sweep = is_whole_tree and @budget.limit is none
   loop {
     progress = step.place(edit @tree, stretch, @goal.target, first_page, min(@step_size, room))
+    added = @added.plus(progress.added)
+    if not is_sweep and not added.is_allowed() {
+      if @retry_smaller(progress) { continue }
+      fail TooManyJumps {}
+    }
+
     @tree.commit(edit @budget) catch OverBudget(refusal) {
-      @tree.discard()
-      if progress.placed == 1 { fail refusal }
-      @step_size = progress.placed / 2
-      continue
+      if @retry_smaller(progress) { continue }
+      fail refusal
     }
 
     @steps += 1
+    @added = added
+    @step_size = min(2 * @step_size, @spare)
     return progress
   }
+}
+
+// Discards a step that was refused. Returns false if there's no smaller one.
+fn Run.retry_smaller(edit self, refused: Progress) -> Bool {
+  @tree.discard()
+  @step_size = max(refused.placed / 2, 1)
+  refused.placed > 1
 }

@@ -96,7 +96,10 @@ fn checked_run(settings: Settings, limit: Size?, model: Model) -> Size {
     most_in_use = max(most_in_use, pages_in_use())
   })
 
-  expect_no_more_scattered(before, run.survey().outline.leaves)
+  after = run.survey().outline.leaves
+  expect_no_more_scattered(before, after)
+  expect run.added.jumps == count_jumps(after) - count_jumps(before)
+  expect run.added.leaves == after.size - before.size
   expect Disk.write_at.calls.size - writes_before == run.budget.spent
   if limit is some(pages) { expect run.budget.spent <= pages }
   if ending is :over_budget(needed) {
@@ -210,4 +213,77 @@ test "the smallest runs cut the jumps to about one for each range" {
   settings = Settings { range: 8 }
   for _ in 0..150 { _ = checked_run(settings, 20, model) }
   expect survey.jumps(layout()) <= layout().size / 6
+}
+
+// Makes a tree with no jumps, whose leaves have ten rows each and are as full as they can be, and
+// then deletes rows to leave each leaf with the given number.
+fn thinned_tree(rows_left: [Int]) -> Model {
+  tree.create("tree", 256)
+  var model = Model {}, opened = tree.open("tree", :write), unlimited = Budget(none)
+  rows = List.filled_by(10 * rows_left.size, id => page.Row {
+    key: copy id.zero_pad(5).bytes,
+    value: List.filled(15, u8('v')),
+  })
+
+  for row in rows { opened.put(row) }
+  opened.commit(edit unlimited)
+  _ = take opened
+  _ = Settings { fill: 100, spare: 6 }.start(none).finish(() => {})
+
+  var reopened = tree.open("tree", :write)
+  for id, row in rows {
+    if id % 10 < rows_left[id / 10] {
+      _ = model.rows.put(row.key, row.value)
+    } else {
+      reopened.delete(row.key)
+    }
+  }
+
+  reopened.commit(edit unlimited)
+  model
+}
+
+// Each shrinking range adds a jump and saves a leaf, and each growing one adds jumps and a leaf. So
+// each is within the limit, but together they add jumps and leave the number of leaves as it was.
+test "ranges that shrink and ranges that grow take several runs, and are all done" {
+  settled = [10, 10, 10, 10]
+  shrinking = [4, 4]
+  growing = [8, 10, 10, 10, 8]
+  model =
+    thinned_tree(List.filled(8, settled[..] + shrinking + settled + growing).join([]) + settled)
+  settings = Settings { slack: 0, spare: each(1, 6) }
+  limit: Size? = each(none, 1000)
+  expect survey.jumps(layout()) == 0
+
+  var runs = 0
+  while checked_run(settings, limit, model) > 0 {
+    runs += 1
+    expect runs <= 10
+  }
+
+  expect runs > 1
+  expect settings.start(none).finish(() => {}) == :finished
+  expect layout().all(leaf => leaf.used != 4 * 24)  // Every pair of half-empty leaves was merged.
+}
+
+test "only a sweep of the whole tree goes on when it's past the limit on jumps" {
+  is_whole_tree = each(true, false)
+  _ = thinned_tree([if is_whole_tree { 4 } else { 10 }, 10, 10, 10, 4, 4, 4, 4])
+  var run = Settings {}.start(none)
+  run.added.jumps = 100
+  expect run.finish(() => {}) == if is_whole_tree { :finished } else { :no_room(1) }
+  expect (run.steps > 0) == is_whole_tree
+}
+
+// The range is longer than the tree, so nothing is settled, though most leaves are in order.
+test "with no budget, a tree with nothing settled ends with no jumps, however few it had" (
+  seed: u32,
+  spare: SmallSpare,
+) {
+  var rng = random.new(seed), model = random_tree(edit rng, 300)
+  _ = Settings { fill: 60, spare }.start(none).finish(() => {})
+  model.edit_randomly(edit rng, 1000, 30, rng.below(300))
+
+  _ = Run(tree.open("tree", :write), Goal(256, 55, 10, 1000), spare, none).finish(() => {})
+  expect survey.jumps(layout()) == 0 and scan() == model.scan()
 }

@@ -7,13 +7,14 @@ import ./tree { Neighbors, Tree }
 
 // Takes `count` consecutive pages, and moves out everything in them but the outgoing leaves.
 // `vacated` has the other pages that the step empties, and loses those that are used here.
+// Returns the number of jumps that this adds.
 pub fn make_way(
   edit tree: Tree,
   first_page: PageNumber,
   count: Size,
   outgoing: [Child],
   edit vacated: PageSet,
-) {
+) -> Int {
   // The free ones are taken first, so that nothing is moved into them.
   leaving = Set.of(outgoing.map(leaf => leaf.page))
   var occupied = List<PageNumber>()
@@ -22,6 +23,7 @@ pub fn make_way(
     if not was_free and not leaving.has(number) { occupied.push(number) }
   }
 
+  var jumps = 0
   for number in occupied {
     node = tree.node(number)
     around = match node {
@@ -31,7 +33,10 @@ pub fn make_way(
 
     home = tree.edit_space((edit space) => take_home(edit space, edit vacated, number, around))
     tree.move_page(node, number, home)
+    jumps += around.jumps_through([home]) - around.jumps_through([number])
   }
+
+  jumps
 }
 
 // A leaf follows the previous one if it can. Otherwise, if the next leaf is about to follow it, it

@@ -5,6 +5,7 @@ import ./eviction
 import ./pack
 import ./page { Child, Key, PageNumber, Row }
 import ./page_set { PageSet }
+import ./scatter { Added }
 import ./tree { Tree }
 
 // Whole leaves, from the one that starts with `from` through the one that starts with `last`.
@@ -13,6 +14,7 @@ pub data Stretch { from: Key, last: Key }
 pub data Progress {
   placed: Size,    // the number of leaves that were written to consecutive pages
   rest: Stretch?,  // the leaves that remain to be placed
+  added: Added,
 }
 
 // Places up to `max_leaves` leaves from the start of the stretch, in the pages from `first_page`
@@ -45,7 +47,7 @@ pub fn place(
     if not (first_page <= leaf.page < first_page + placed) { vacated.add(leaf.page) }
   }
 
-  eviction.make_way(edit tree, first_page, placed, outgoing, edit vacated)
+  eviction_jumps = eviction.make_way(edit tree, first_page, placed, outgoing, edit vacated)
   var incoming = Map<PageNumber, List<Row>>()
   for offset, leaf in packed.leaves { incoming[first_page + offset] = leaf }
   if not leftover.is_empty() {
@@ -53,11 +55,18 @@ pub fn place(
     incoming[if incoming.has(home) { take_spare(edit tree) } else { home }] = leftover
   }
 
+  around = tree.neighbors(outgoing[0].key, outgoing[outgoing.size - 1].key)
+  jumps_before = around.jumps_through(outgoing.map(leaf => leaf.page))
+  added = Added {
+    jumps: eviction_jumps + around.jumps_through(incoming.keys()) - jumps_before,
+    leaves: incoming.size - outgoing.size,
+  }
+
   tree.replace_leaves(outgoing, incoming, vacated)
   tree.bookmark = if rest.is_empty() { none } else { first_page + placed - 1 }
 
-  next = rest.first() else return Progress { placed, rest: none }
-  Progress { placed, rest: Stretch { from: next.key, last: max(next.key, stretch.last) } }
+  next = rest.first() else return Progress { placed, rest: none, added }
+  Progress { placed, rest: Stretch { from: next.key, last: max(next.key, stretch.last) }, added }
 }
 
 // Reads leaves until they have more than `bytes` of rows, or the stretch ends.

@@ -26,8 +26,13 @@ test "steps sweep a tree into order, and a scan is the same after each" (
   leaves = opened.outline().leaves
   var rest: Stretch? = Stretch { from: leaves[0].key, last: leaves[leaves.size - 1].key }
   while rest is some(stretch) {
+    before = opened.outline().leaves
     progress = place(edit opened, stretch, target, next_page, spare)
     opened.commit(edit budget)
+    after = opened.outline().leaves
+    expect progress.added.jumps == survey.jumps(after) - survey.jumps(before)
+    expect progress.added.leaves == after.size - before.size
+    if progress.placed == 1 { expect progress.added.is_allowed() }
     expect 1 <= progress.placed <= spare
     next_page += progress.placed
     rest = progress.rest

@@ -34,6 +34,17 @@ Refusal is Shown {
 // Where the leaves on either side of some others are.
 pub data Neighbors { previous: PageNumber? = none, next: PageNumber? = none }
 
+// The jumps that a scan makes from the previous leaf, through leaves in these pages, to the next.
+pub fn Neighbors.jumps_through(self, pages: [PageNumber]) -> Size {
+  var count = 0, last = @previous
+  for number in pages {
+    if last is some(before) and number != before + 1 { count += 1 }
+    last = number
+  }
+
+  count + Int(last is some(before) and @next is some(next) and next != before + 1)
+}
+
 // One branch on the way from the root to a leaf, and which of its children comes next.
 data Turn { page: PageNumber, index: Size }
 
@@ -149,13 +160,13 @@ pub fn Tree.neighbors(edit self, first: [u8], last: [u8]) -> Neighbors {
 }
 
 // Returns the last leaf whose lowest key is below this one.
-pub fn Tree.leaf_before(edit self, key: [u8]) -> Child? {
+fn Tree.leaf_before(edit self, key: [u8]) -> Child? {
   leaf = try @child_at(@path_to_last(child => child.key[..] < key))
   if leaf.key[..] < key { leaf } else { none }
 }
 
 // Returns the first leaf whose lowest key is above this one, which has to be in the tree.
-pub fn Tree.leaf_after(edit self, key: [u8]) -> Child? {
+fn Tree.leaf_after(edit self, key: [u8]) -> Child? {
   next_key = try @key_after(@path_to(key))
   @child_at(@path_to(next_key))
 }
