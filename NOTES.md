@@ -26,6 +26,8 @@ None.
 - A run doesn't shrink the file. Pages that it frees are reused by later edits.
 - A leaf is full enough if taking the next row would put it past `--fill` less `--slack`.
 - A range is worse the more jumps it has per leaf, and the more of its leaves repacking would save.
+- Neighboring ranges that would each save fewer than three jumps and leaves together are taken as
+  one, from its start, whatever the budget.
 - Repacking also spreads out scattered leaves that are fuller than `--fill`, which can grow the file.
 - A short range is left as it is if moving it would save neither a jump nor a leaf, as with the two
   halves of one split leaf. `map` still lists it.

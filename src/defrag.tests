@@ -287,3 +287,15 @@ test "with no budget, a tree with nothing settled ends with no jumps, however fe
   _ = Run(tree.open("tree", :write), Goal(256, 55, 10, 1000), spare, none).finish(() => {})
   expect survey.jumps(layout()) == 0 and scan() == model.scan()
 }
+
+test "small runs don't cut up a tree that's in order and only needs repacking" {
+  var rng = random.new(1)
+  model = thinned_tree(List.filled_by(100, at => if at % 3 == 0 { 4 + rng.below(3) } else { 9 }))
+  var runs = 0
+  while checked_run(Settings {}, 60, model) > 0 {
+    runs += 1
+    expect runs <= 30
+  }
+
+  expect layout().size <= 90 and survey.jumps(layout()) <= 2
+}

@@ -2,9 +2,9 @@
 // covers them all, since each separate piece costs a scan one more jump. A range that an earlier
 // run had only just begun comes before any other.
 import ./budget { Budget }
-import ./ranges
+import ./ranges { Range }
 import ./step { Stretch }
-import ./survey { Span, Survey }
+import ./survey { Goal, Span, Survey }
 
 // The keys are what a run goes by, since the span's positions change with every step.
 data Planned { rank: Size, span: Span, stretch: Stretch, cost: Size }
@@ -18,17 +18,29 @@ pub type Plan {
 // for what was there and two for that one's parent, and a share of each step's header and branches.
 fn cost_per_leaf(spare: Size) -> Size { 5 + 12.ceil_div(spare) }
 
+// A range that's moved alone costs a jump at each end, and about one more among the leaves in its
+// way. If it saves fewer jumps and leaves than that, it's only worth moving with its neighbors.
+fn pays_alone(range: Range, goal: Goal) -> Bool {
+  range.jumps + max(range.leaf_count() - range.bytes.ceil_div(goal.target), 0) >= 3
+}
+
 pub fn Plan.new(surveyed: Survey, spare: Size) -> Plan {
   require spare > 0
 
   leaves = surveyed.outline.leaves
-  var waiting = Deque<Planned>()
+  var separate = List<Planned>(), to_join = List<Planned>()
   in_turn = ranges.worst_first(surveyed).sorted_by(range => range.span.start != surveyed.resume_at)
   for rank, range in in_turn {
     span = range.span
     stretch = Stretch { from: leaves[span.start].key, last: leaves[span.end - 1].key }
     cost = range.bytes.ceil_div(surveyed.goal.target) * cost_per_leaf(spare)
-    waiting.push_back(Planned { rank, span, stretch, cost })
+    edit group = if pays_alone(range, surveyed.goal) { separate } else { to_join }
+    group.push(Planned { rank, span, stretch, cost })
+  }
+
+  var waiting = Deque<Planned>()
+  for planned in (separate + join_neighbors(to_join)).sorted_by(piece => piece.rank) {
+    waiting.push_back(planned)
   }
 
   Plan { waiting }
@@ -66,6 +78,7 @@ fn join_neighbors(pieces: [Planned]) -> List<Planned> {
   for piece in pieces.sorted_by(piece => piece.span.start) {
     if edit joined.last() is some(last) and last.span.end == piece.span.start {
       last.rank = min(last.rank, piece.rank)
+      last.cost += piece.cost
       last.span.end = piece.span.end
       last.stretch.last = piece.stretch.last
     } else {

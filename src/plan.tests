@@ -18,3 +18,10 @@ test "a small budget takes the worst range first" {
 test "a large budget takes neighbors as one" {
   expect order(72) == [leaves(0, 11)] and order(none) == [leaves(0, 11)]
 }
+
+test "ranges with little to gain are taken as one, whatever the budget" {
+  // They're in order, and repacking would save one leaf of the first and two of each other.
+  var plan =
+    Plan(survey_of(List.filled_by(17, at => if at % 2 == 0 { at + 1 } else { -at - 1 })), 12)
+  expect plan.next(Budget(0)) == leaves(0, 16) and plan.next(Budget(0)) is none
+}
