@@ -1,7 +1,9 @@
 # Notes
 
 ## Open questions
-None.
+- **May a run with no budget stop early?** It does if ranges that shrink and ranges that grow cancel
+  out in leaves while each adds jumps, since the limit goes by the net change in leaves. The report
+  keeps its form, so it says "finished, but found no room", and a second run can then do more.
 
 ## Rules that must always hold
 1. A scan returns the same rows in the same order after every step of a run, and after a kill or a
@@ -26,14 +28,12 @@ None.
 - A run doesn't shrink the file. Pages that it frees are reused by later edits.
 - A leaf is full enough if taking the next row would put it past `--fill` less `--slack`.
 - A range is worse the more jumps it has per leaf, and the more of its leaves repacking would save.
-- Neighboring ranges that would each save fewer than three jumps and leaves together are taken as
-  one, from its start, whatever the budget.
+- Neighboring ranges that each have fewer than three jumps and leaves to save, added together, are
+  taken as one, from its start, whatever the budget.
 - Repacking also spreads out scattered leaves that are fuller than `--fill`, which can grow the file.
 - A short range is left as it is if moving it would save neither a jump nor a leaf, as with the two
   halves of one split leaf. `map` still lists it.
 - A range that fits in no hole is left as it is, and the run says so.
-- A run stops if even a step of one leaf would pass the limit on jumps. It then says that it found no
-  room for the ranges that are left, and the next run carries on, with or without a budget.
 - If a run stops before it has placed `--range` leaves of a range, the next run continues there first.
 - A run that sees edits goes through its ranges once, and leaves what they scattered to the next.
 - While a commit is under way, or after it's killed, its journal makes the file longer. Readers see
