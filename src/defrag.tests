@@ -299,3 +299,20 @@ test "small runs don't cut up a tree that's in order and only needs repacking" {
 
   expect layout().size <= 90 and survey.jumps(layout()) <= 2
 }
+
+// Makes runs until one takes no step, and returns how that one ended.
+fn last_ending(goal: Goal, spare: Spare, limit: Size) -> Ending {
+  for _ in 0..300 {
+    var run = Run(tree.open("tree", :write), goal, spare, limit)
+    ending = run.finish(() => {})
+    if run.steps == 0 { return ending }
+  }
+
+  panic("the runs never end")
+}
+
+test "small runs find room for a last range that grows when it's repacked" {
+  var rng = random.new(each(1..8)), model = random_tree(edit rng, 150)
+  expect last_ending(Goal(256, 30, 10, each(20, 40, 50)), 3, 100) == :finished
+  expect scan() == model.scan()
+}
