@@ -316,3 +316,28 @@ test "small runs find room for a last range that grows when it's repacked" {
   expect last_ending(Goal(256, 30, 10, each(20, 40, 50)), 3, 100) == :finished
   expect scan() == model.scan()
 }
+
+type LongRange = Int where 2 <= it <= 60
+
+test "runs never give up on leaves that the end of the file has room for" (
+  seed: u32,
+  fill: survey.Fill,
+  range: LongRange,
+  spare: SmallSpare,
+) {
+  var rng = random.new(seed), model = random_tree(edit rng, 150)
+  goal = Goal(256, fill, 10, range)
+  ending = last_ending(goal, spare, 100)
+  expect scan() == model.scan()
+  if ending == :finished { return }
+
+  surveyed = Survey(tree.open("tree", :read).outline(), goal)
+  var last_settled_page = 0
+  for at, leaf in surveyed.outline.leaves {
+    if surveyed.is_settled[at] { last_settled_page = max(last_settled_page, leaf.page) }
+  }
+
+  room = pages_in_use() + spare - (last_settled_page + 1)
+  expect ending is :no_room(_)
+  expect survey.gaps(surveyed.is_settled).any(gap => gap.end - gap.start > room)
+}
