@@ -33,7 +33,8 @@
 - Repacking also spreads out scattered leaves that are fuller than `--fill`, which can grow the file.
 - A short range is left as it is if moving it would save neither a jump nor a leaf, as with the two
   halves of one split leaf. `map` still lists it.
-- A range that fits in no hole is left as it is, and the run says so.
+- A range that fits in no hole, even once the file has grown by the leaves that repacking it adds, is
+  left as it is, and the run says so.
 - If a run stops before it has placed `--range` leaves of a range, the next run continues there first.
 - A run that sees edits goes through its ranges once, and leaves what they scattered to the next.
 - While a commit is under way, or after it's killed, its journal makes the file longer. Readers see

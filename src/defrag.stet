@@ -124,12 +124,14 @@ fn Run.candidate(edit self, stretch: Stretch, leaves: [Child]) -> Candidate {
   }
 
   around = @tree.neighbors(stretch.from, stretch.last)
+  in_use = @tree.edit_space((edit space) => space.pages_in_use())
   Candidate {
     leaves_now: leaves.size,
     leaves_packed,
     jumps_now: around.jumps_through(leaves.map(leaf => leaf.page)),
     previous: around.previous,
     next: around.next,
+    pages_allowed: in_use - leaves.size + leaves_packed + @spare,
   }
 }
 

@@ -329,7 +329,6 @@ test "runs never give up on leaves that the end of the file has room for" (
   goal = Goal(256, fill, 10, range)
   ending = last_ending(goal, spare, 100)
   expect scan() == model.scan()
-  if ending == :finished { return }
 
   surveyed = Survey(tree.open("tree", :read).outline(), goal)
   var last_settled_page = 0
@@ -338,6 +337,6 @@ test "runs never give up on leaves that the end of the file has room for" (
   }
 
   room = pages_in_use() + spare - (last_settled_page + 1)
-  expect ending is :no_room(_)
-  expect survey.gaps(surveyed.is_settled).any(gap => gap.end - gap.start > room)
+  lacks_room = survey.gaps(surveyed.is_settled).any(gap => gap.end - gap.start > room)
+  expect ending == :finished or (ending is :no_room(_) and lacks_room)
 }

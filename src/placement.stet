@@ -8,6 +8,7 @@ pub data Candidate {
   jumps_now: Size,        // including those from the previous leaf and to the next
   previous: PageNumber?,  // where the leaves on either side are
   next: PageNumber?,
+  pages_allowed: Size,  // how long the file may grow for the tree with these leaves repacked
 }
 
 pub type Placement = at(PageNumber) | no_gain | no_room
@@ -23,6 +24,12 @@ pub fn choose(holes: Holes, candidate: Candidate, range: Size) -> Placement {
   if following is some(hole) { choices.push(hole) }
   if first_fit is some(hole) { choices.push(hole) }
   if largest is some(hole) and hole.size >= range { choices.push(hole) }
+
+  // The last hole grows as repacking adds leaves, so it may have room that it doesn't show yet.
+  start = holes.all[holes.all.size - 1].start
+  if choices.is_empty() and start + candidate.leaves_packed <= candidate.pages_allowed {
+    choices.push(Hole { start, size: candidate.leaves_packed })
+  }
 
   best = choices.min_by(hole => candidate.jumps_in(hole)) else return :no_room
   is_gain = candidate.leaves_packed > range

@@ -5,7 +5,14 @@ fn choice(now: Size, packed: Size, jumps: Size, previous: Size?, next: Size?) ->
   holes = Holes(survey_of([1, 2, 3, 5, 6, 7, 10, 11, 12, 18, 19, 20]))
   choose(
     holes,
-    Candidate { leaves_now: now, leaves_packed: packed, jumps_now: jumps, previous, next },
+    Candidate {
+      leaves_now: now,
+      leaves_packed: packed,
+      jumps_now: jumps,
+      previous,
+      next,
+      pages_allowed: 21,
+    },
     3,
   )
 }
@@ -24,8 +31,17 @@ test "the halves of one split leaf stay where they are" { expect choice(2, 2, 2,
 
 test "saving a leaf is a gain, even with no jump saved" { expect choice(2, 1, 0, 3, 10) == :at(4) }
 
-test "small holes are no use to a long range" {
+test "small holes are no use to a long range, which needs the file to grow" {
   holes = Holes(survey_of([3, 4, 5, 8, 9, 10]))
-  candidate = Candidate { leaves_now: 4, leaves_packed: 4, jumps_now: 4, previous: 10, next: none }
+  candidate = Candidate {
+    leaves_now: 4,
+    leaves_packed: 4,
+    jumps_now: 4,
+    previous: 10,
+    next: none,
+    pages_allowed: 14,
+  }
+
   expect choose(holes, candidate, 3) == :no_room
+  expect choose(holes, Candidate { ..candidate, pages_allowed: 15 }, 3) == :at(11)
 }
