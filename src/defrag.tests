@@ -1,6 +1,6 @@
 import random
 import system { FakeDisk }
-import ./samples { Model, scan }
+import ./samples { Block, Model, scan }
 
 with Fs, Disk, FileInfo, FileControl = FakeDisk.new()
 
@@ -339,4 +339,63 @@ test "runs never give up on leaves that the end of the file has room for" (
   room = pages_in_use() + spare - (last_settled_page + 1)
   lacks_room = survey.gaps(surveyed.is_settled).any(gap => gap.end - gap.start > room)
   expect ending == :finished or (ending is :no_room(_) and lacks_room)
+}
+
+fn full(first_page: Size, leaves: Size) -> Block {
+  Block { first_page, rows: List.filled(leaves, 10) }
+}
+
+// Makes runs until one has nothing to do. A run that can't afford any step is followed by one with
+// the budget that it asked for. Together, they may take three steps for each leaf.
+fn expect_runs_to_end(settings: Settings, limit: Size?, model: Model) -> Ending {
+  var steps = 0, most_leaves = layout().size, budget = limit
+  loop {
+    before = layout()
+    var run = settings.start(budget)
+    ending = run.finish(() => {
+      steps += 1
+      most_leaves = max(most_leaves, layout().size)
+      expect steps <= 3 * most_leaves
+    })
+
+    expect_no_more_scattered(before, run.survey().outline.leaves)
+    if run.steps > 0 {
+      budget = limit
+    } else if ending is :over_budget(needed) {
+      expect budget is some(pages) and pages < needed
+      budget = needed
+    } else {
+      _ = take run
+      expect scan() == model.scan()
+      return ending
+    }
+  }
+}
+
+const tight = Settings { fill: 100, slack: 0, range: 8, spare: 1 }
+
+// Two short ranges are each in two pieces, with the first piece where the whole range will go.
+test "small runs finish a range whose last leaves are already in order" {
+  first = [full(39, 4), full(47, 3)]
+  second = [full(25, 4), full(51, 2)]
+  model =
+    samples.laid_out([full(1, 8)][..] + first + [full(9, 8)] + second + [full(17, 8), full(31, 8)])
+
+  expect expect_runs_to_end(tight, each(0, 10, 20), model) == :finished
+  expect survey.jumps(layout()) == 5
+}
+
+// Two long ranges are in order, and each has a leaf near its end that's a row short.
+test "small runs finish a range whose last leaves would gain nothing by themselves" {
+  thin = [10, 10, 10, 10, 10, 10, 10, 9, 10, 10]
+  model = samples.laid_out([
+    full(1, 8),
+    Block { first_page: 17, rows: thin },
+    full(9, 8),
+    Block { first_page: 35, rows: thin },
+    full(27, 8),
+  ])
+
+  expect expect_runs_to_end(tight, each(0, 10, 20), model) == :finished
+  expect layout().count(leaf => leaf.used < 240) == 2
 }

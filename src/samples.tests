@@ -1,9 +1,10 @@
 // Trees for tests. They have the smallest pages, so that a few hundred rows make several levels.
+import io
 import random
 import sorted { SortedMap }
 import ./budget { Budget }
 import ./outline { Outline }
-import ./page { Child, Key, Row }
+import ./page { Branch, Child, Header, Key, Row }
 import ./survey { Goal, Survey }
 import ./tree
 
@@ -45,6 +46,48 @@ pub fn Model.edit_randomly(
   }
 
   opened.commit(edit budget)
+}
+
+// Leaves in consecutive pages, with the number of rows in each. Ten rows fill a leaf.
+pub data Block { first_page: Size, rows: List<Int> }
+
+// Writes a tree whose leaves are these, in key order. Its branches come after them in the file.
+pub fn laid_out(blocks: [Block]) -> Model {
+  var model = Model {}, children = List<Child>()
+  var images = List.filled(
+    blocks.map(block => block.first_page + block.rows.size).max() else 1,
+    List.filled(256, u8(0)),
+  )
+
+  for block in blocks {
+    for offset, count in block.rows {
+      rows = List.filled_by(count, at => Row {
+        key: copy (10 * children.size + at).zero_pad(5).bytes,
+        value: List.filled(15, u8('v')),
+      })
+
+      for row in rows { _ = model.rows.put(row.key, row.value) }
+      number = block.first_page + offset
+      images[number] = page.encode_leaf(number, 256, rows)
+      children.push(page.leaf_entry(number, rows))
+    }
+  }
+
+  var level = 0
+  while level == 0 or children.size > 1 {
+    level += 1
+    var parents = List<Child>()
+    for group in children.chunks(12) {
+      parents.push(page.branch_entry(images.size, group))
+      images.push(page.encode_branch(images.size, 256, Branch { level, children: group }))
+    }
+
+    children = parents
+  }
+
+  images[0] = Header { page_size: 256, page_count: images.size, root: children[0].page }.encode()
+  io.save("tree", images.join([]))
+  model
 }
 
 // Surveys made-up leaves, given as their pages in key order. A leaf holds 90 bytes, which is the
