@@ -399,3 +399,30 @@ test "small runs finish a range whose last leaves would gain nothing by themselv
   expect expect_runs_to_end(tight, each(0, 10, 20), model) == :finished
   expect layout().count(leaf => leaf.used < 240) == 2
 }
+
+// Between settled blocks are up to three short ones, which make gaps of every kind. Some blocks
+// have free pages after them, so the holes are of every size too.
+test "runs come to an end, wherever the leaves are and however little each run can do" (seed: u32) {
+  var rng = random.new(seed), blocks = List<Block>()
+  range = 2 + rng.below(7)
+  for _ in 0..1 + rng.below(12) {
+    for _ in 0..rng.below(4) {
+      rows = List.filled_by(1 + rng.below(1 + range / 2), _ => min(1 + rng.below(100), 10))
+      blocks.push(Block { first_page: 0, rows })
+    }
+
+    blocks.push(full(0, range))
+  }
+
+  var in_file = List.filled_by(blocks.size, at => at), next_page = 1
+  rng.shuffle(edit in_file)
+  for at in in_file {
+    blocks[at].first_page = next_page
+    next_page += blocks[at].rows.size + rng.below(2) * rng.below(range)
+  }
+
+  fill = if rng.below(4) == 0 { 90 } else { 100 }
+  settings = Settings { fill, slack: 0, range, spare: 1 + rng.below(6) }
+  limit: Size? = if rng.below(8) == 0 { none } else { rng.below(25) }
+  _ = expect_runs_to_end(settings, limit, samples.laid_out(blocks))
+}
