@@ -35,7 +35,8 @@
   halves of one split leaf. `map` still lists it.
 - A range that fits in no hole, even once the file has grown by the leaves that repacking it adds, is
   left as it is, and the run says so.
-- If a run stops before it has placed `--range` leaves of a range, the next run continues there first.
+- If a run stops before it has placed `--range` leaves of a range, the next run continues there first,
+  even if the rest of the range is in order or would gain nothing by itself.
 - A run that sees edits goes through its ranges once, and leaves what they scattered to the next.
 - While a commit is under way, or after it's killed, its journal makes the file longer. Readers see
   past it, and the next commit removes it. If that's too much for a run's budget, the run stops and

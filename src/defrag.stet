@@ -4,7 +4,7 @@ import io
 import ./budget { Budget, OverBudget }
 import ./holes { Holes }
 import ./pack
-import ./page { Child, PageNumber }
+import ./page { Child, Key, PageNumber }
 import ./placement { Candidate }
 import ./plan { Plan }
 import ./ranges
@@ -37,6 +37,7 @@ type Pass {
   plan: Plan,
   holes: Holes,
   is_whole_tree: Bool,  // no leaf is settled
+  resume_from: Key?,    // the leaf that comes next in an extent that an earlier run left too short
   ranges_without_room: Size = 0,
   saw_edits: Bool = false,
 }
@@ -60,7 +61,13 @@ pub fn Run.finish<E>(edit self, pause: fn() fails E) -> Ending {
   loop {
     surveyed = @survey()
     is_whole_tree = not surveyed.is_settled.has(true)
-    var pass = Pass { plan: Plan(surveyed, @spare), holes: Holes(surveyed), is_whole_tree }
+    var pass = Pass {
+      plan: Plan(surveyed, @spare),
+      holes: Holes(surveyed),
+      is_whole_tree,
+      resume_from: surveyed.resume_key(),
+    }
+
     steps_before = @steps
     @make_pass(edit pass, pause) catch e {
       return match e {
@@ -87,7 +94,8 @@ fn Run.make_pass<E>(edit self, edit pass: Pass, pause: fn() fails E) {
     if leaves.is_empty() { continue }
 
     stretch = Stretch { from: leaves[0].key, last: leaves[leaves.size - 1].key }
-    match placement.choose(pass.holes, @candidate(stretch, leaves), @goal.range) {
+    candidate = @candidate(stretch, leaves, is_resumed: stretch.from == pass.resume_from)
+    match placement.choose(pass.holes, candidate, @goal.range) {
       :at(first_page) => @move(edit pass, stretch, first_page, pause)
       :no_gain => {}
       :no_room => pass.ranges_without_room += 1
@@ -114,7 +122,7 @@ fn Run.movable_leaves(edit self, edit pass: Pass, stretch: Stretch) -> List<Chil
   rest[..count]
 }
 
-fn Run.candidate(edit self, stretch: Stretch, leaves: [Child]) -> Candidate {
+fn Run.candidate(edit self, stretch: Stretch, leaves: [Child], is_resumed: Bool) -> Candidate {
   bytes = ranges.bytes_in(leaves)
   leaves_packed = if bytes > @goal.range * @goal.target {
     bytes.ceil_div(@goal.target)
@@ -131,6 +139,7 @@ fn Run.candidate(edit self, stretch: Stretch, leaves: [Child]) -> Candidate {
     jumps_now: around.jumps_through(leaves.map(leaf => leaf.page)),
     previous: around.previous,
     next: around.next,
+    is_resumed,
     pages_allowed: in_use - leaves.size + leaves_packed + @spare,
   }
 }

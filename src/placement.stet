@@ -8,7 +8,8 @@ pub data Candidate {
   jumps_now: Size,        // including those from the previous leaf and to the next
   previous: PageNumber?,  // where the leaves on either side are
   next: PageNumber?,
-  pages_allowed: Size,  // how long the file may grow for the tree with these leaves repacked
+  is_resumed: Bool = false,  // an earlier run placed the previous leaves, too few to stay settled
+  pages_allowed: Size,       // how long the file may grow for the tree with these leaves repacked
 }
 
 pub type Placement = at(PageNumber) | no_gain | no_room
@@ -17,6 +18,10 @@ pub type Placement = at(PageNumber) | no_gain | no_room
 // used if it continues the previous leaves, or holds a whole range, so what goes in it is settled.
 pub fn choose(holes: Holes, candidate: Candidate, range: Size) -> Placement {
   following = holes.starting_at((candidate.previous else 0) + 1)
+
+  // Even if these leaves gain nothing, stopping here would waste the work on the previous ones.
+  if candidate.is_resumed and following is some(hole) { return :at(hole.start) }
+
   first_fit = holes.all.first_where(hole => hole.size >= candidate.leaves_packed)
   largest = holes.all.max_by(hole => hole.size)
 

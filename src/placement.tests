@@ -45,3 +45,18 @@ test "small holes are no use to a long range, which needs the file to grow" {
   expect choose(holes, candidate, 3) == :no_room
   expect choose(holes, Candidate { ..candidate, pages_allowed: 15 }, 3) == :at(11)
 }
+
+test "a resumed range goes on where it stopped, even for no gain" {
+  holes = Holes(survey_of([1, 2, 3, 6, 7, 8]))
+  candidate = Candidate {
+    leaves_now: 2,
+    leaves_packed: 2,
+    jumps_now: 0,
+    previous: 3,
+    next: 6,
+    pages_allowed: 9,
+  }
+
+  expect choose(holes, candidate, 3) == :no_gain
+  expect choose(holes, Candidate { ..candidate, is_resumed: true }, 3) == :at(4)
+}

@@ -56,14 +56,19 @@ pub fn Survey.new(take outline: Outline, goal: Goal) -> Survey {
   )
 
   var is_settled = in_long_extent(outline.leaves, goal)
-  started = started_extent(outline, goal, is_settled)
-  if started is some(extent) { is_settled[extent.start..extent.end].fill(true) }
   for gap in gaps(is_settled) {
     if is_tidy_gap(outline.leaves, goal, gap) { is_settled[gap.start..gap.end].fill(true) }
   }
 
+  // A started extent is only settled while it has the bookmark, so it mustn't bound a tidy gap.
+  started = started_extent(outline, goal, is_settled)
+  if started is some(extent) { is_settled[extent.start..extent.end].fill(true) }
+
   Survey { outline, goal, is_settled, resume_at: started?.end }
 }
+
+// The lowest key of the leaf at `resume_at`, if there's one.
+pub fn Survey.resume_key(self) -> page.Key? { @outline.leaves.get(try @resume_at)?.key }
 
 // Returns true if a scan has to jump to reach this leaf from the one before.
 pub fn is_jump(leaves: [Child], at: Size) -> Bool {
@@ -112,10 +117,10 @@ fn in_long_extent(leaves: [Child], goal: Goal) -> List<Bool> {
 // Finds the short extent that ends at the bookmark. It's kept and continued, since runs that can't
 // afford a whole range would otherwise undo each other's work forever. Edits may have left the
 // bookmark on any page, which does no harm.
-fn started_extent(outline: Outline, goal: Goal, is_in_long_extent: [Bool]) -> Span? {
+fn started_extent(outline: Outline, goal: Goal, is_settled: [Bool]) -> Span? {
   leaves = outline.leaves
   last = try leaves.find_where(leaf => leaf.page == outline.bookmark)
-  if is_in_long_extent[last] or not is_full_enough(leaves, goal, last) { return none }
+  if is_settled[last] or not is_full_enough(leaves, goal, last) { return none }
 
   var start = last
   while start > 0 and not is_jump(leaves, start) and is_full_enough(leaves, goal, start - 1) {

@@ -50,3 +50,10 @@ test "a short extent that ends at the bookmark is kept, and resumed" {
   stale = Survey(Outline { ..plain.outline, bookmark: 3 }, plain.goal)
   expect stale.is_settled == plain.is_settled and stale.resume_at is none
 }
+
+test "leaves in order after the bookmark aren't settled, as their range isn't done" {
+  plain = survey_of([1, 2, 7, 8, 10, 11, 12])
+  marked = Survey(Outline { ..plain.outline, bookmark: 2 }, plain.goal)
+  expect marked.is_settled == [true, true, false, false, true, true, true]
+  expect marked.resume_key() == samples.key_of(2) and plain.resume_key() is none
+}
