@@ -63,6 +63,32 @@ fn pages_in_use() -> Size {
 
 fn branch_pages() -> Set<Size> { Set.of(tree.open("tree", :read).outline().branches) }
 
+// What limits the file's growth in the next step.
+data Growth { file_pages: Size, branches: Set<Size>, most_in_use: Size }
+
+fn Growth.new(most_so_far: Size = 0) -> Growth {
+  Growth {
+    file_pages: Fs.files["tree"].size / 256,
+    branches: branch_pages(),
+    most_in_use: max(most_so_far, pages_in_use()),
+  }
+}
+
+// A run may use its spare pages on top of the most that the tree has needed since it began, and a
+// step may need one more for each branch that it puts in a new page.
+fn Growth.check_step(edit self, spare: Size) {
+  now = Growth(@most_in_use)
+  needed = @most_in_use + spare + now.branches.difference(@branches).size
+  expect now.file_pages <= max(@file_pages, needed)
+  self = now
+}
+
+fn expect_within_budget(run: Run, limit: Size?, ending: Ending, writes: Size) {
+  expect writes == run.budget.spent
+  if limit is some(pages) { expect writes <= pages }
+  if ending is :over_budget(needed) { expect limit is some(pages) and writes + needed > pages }
+}
+
 // The ticket's limit, with the allowance that README.md gives. It shares no code with a run.
 fn expect_no_more_scattered(before: [Child], after: [Child]) {
   expect count_jumps(after) <= count_jumps(before) + (after.size - before.size).abs() + 5
@@ -80,32 +106,20 @@ fn checked_run(settings: Settings, limit: Size?, model: Model) -> Size {
   rows = model.scan()
   before = layout()
   writes_before = Disk.write_at.calls.size
-  var file_pages = Fs.files["tree"].size / 256, most_in_use = pages_in_use()
-  var branches = branch_pages(), run = settings.start(limit)
+  var growth = Growth(), run = settings.start(limit)
 
   ending = run.finish(() => {
     expect scan() == rows
     expect_left_alone(good)
     if limit is not none { expect_no_more_scattered(before, layout()) }
-
-    // A run may use its spare pages on top of the most that the tree has needed since it began, and
-    // a step may need one more for each branch that it puts in a new page.
-    needed = most_in_use + settings.spare + branch_pages().difference(branches).size
-    expect Fs.files["tree"].size / 256 <= max(file_pages, needed)
-    (file_pages, branches) = (Fs.files["tree"].size / 256, branch_pages())
-    most_in_use = max(most_in_use, pages_in_use())
+    growth.check_step(settings.spare)
   })
 
   after = run.survey().outline.leaves
   expect_no_more_scattered(before, after)
   expect run.added.jumps == count_jumps(after) - count_jumps(before)
   expect run.added.leaves == after.size - before.size
-  expect Disk.write_at.calls.size - writes_before == run.budget.spent
-  if limit is some(pages) { expect run.budget.spent <= pages }
-  if ending is :over_budget(needed) {
-    expect limit is some(pages) and run.budget.spent + needed > pages
-  }
-
+  expect_within_budget(run, limit, ending, Disk.write_at.calls.size - writes_before)
   run.steps
 }
 
@@ -173,23 +187,52 @@ test "a small budget goes to the worst range" {
   expect repacked.all(leaf => samples.key_of(480) <= leaf.key <= samples.key_of(720))
 }
 
+// Does the same with random edits after most of the steps. The pages that they write or add to the
+// file aren't the run's.
+fn checked_run_with_edits(
+  settings: Settings,
+  limit: Size?,
+  edit model: Model,
+  edit rng: random.Rng,
+) {
+  var other_writes = Disk.write_at.calls.size
+  var good = good_pages(settings), growth = Growth(), run = settings.start(limit)
+  ending = run.finish(() => {
+    expect scan() == model.scan()
+    expect_left_alone(good)
+    growth.check_step(settings.spare)
+    if rng.below(4) == 0 { return }
+
+    writes_before = Disk.write_at.calls.size
+    puts = if rng.below(8) == 0 { 20 } else { rng.below(3) }
+    model.edit_randomly(edit rng, 1000, puts, rng.below(40))
+    other_writes += Disk.write_at.calls.size - writes_before
+    (good, growth) = (good_pages(settings), Growth(growth.most_in_use))
+  })
+
+  expect_within_budget(run, limit, ending, Disk.write_at.calls.size - other_writes)
+  _ = take run
+  expect scan() == model.scan()
+}
+
 test "edits between the steps are kept, and good ranges are left alone" (
   seed: u32,
   settings: Settings,
 ) {
   var rng = random.new(seed), model = random_tree(edit rng, 150)
-  var good = good_pages(settings), run = settings.start(none)
-  _ = run.finish(() => {
-    expect scan() == model.scan()
-    expect_left_alone(good)
-    if rng.below(4) > 0 {
-      model.edit_randomly(edit rng, 1000, rng.below(3), rng.below(40))
-      good = good_pages(settings)
-    }
-  })
+  checked_run_with_edits(settings, none, edit model, edit rng)
+}
 
-  _ = take run
-  expect scan() == model.scan()
+test "runs with budgets keep the rules among edits, and end once those stop" (
+  seed: u32,
+  settings: Settings,
+) {
+  var rng = random.new(seed), model = random_tree(edit rng, 150)
+  for _ in 0..3 {
+    checked_run_with_edits(settings, rng.below(200), edit model, edit rng)
+  }
+
+  _ = expect_runs_to_end(settings, 60, model)
 }
 
 type SmallBudget = Int where 24 <= it <= 60
