@@ -1,5 +1,6 @@
 import random
 import system { FakeDisk }
+import ./pager
 import ./samples { Block, Model, scan }
 
 with Fs, Disk, FileInfo, FileControl = FakeDisk.new()
@@ -49,7 +50,11 @@ fn good_pages(settings: Settings) -> Map<Int, List<u8>> {
   good
 }
 
-fn page_bytes(number: Int) -> List<u8> { Fs.files["tree"][number * 256..(number + 1) * 256] }
+// While a killed commit's journal is there, which makes the file's size odd, it has the true pages.
+fn page_bytes(number: Int) -> List<u8> {
+  if Fs.files["tree"].size % 2 == 1 { return pager.open("tree", :read).read(number) }
+  Fs.files["tree"][number * 256..(number + 1) * 256]
+}
 
 fn expect_left_alone(good: Map<Int, List<u8>>) {
   in_use = Set.of(layout().map(leaf => Int(leaf.page)))
@@ -119,7 +124,11 @@ fn checked_run(settings: Settings, limit: Size?, model: Model) -> Size {
   expect_no_more_scattered(before, after)
   expect run.added.jumps == count_jumps(after) - count_jumps(before)
   expect run.added.leaves == after.size - before.size
-  expect_within_budget(run, limit, ending, Disk.write_at.calls.size - writes_before)
+
+  // A good page isn't even written with the bytes that it already has.
+  writes = Disk.write_at.calls[writes_before..]
+  expect not writes.any(call => good.has(call.args.at / 256))
+  expect_within_budget(run, limit, ending, writes.size)
   run.steps
 }
 
@@ -468,4 +477,41 @@ test "runs come to an end, wherever the leaves are and however little each run c
   settings = Settings { fill, slack: 0, range, spare: 1 + rng.below(6) }
   limit: Size? = if rng.below(8) == 0 { none } else { rng.below(25) }
   _ = expect_runs_to_end(settings, limit, samples.laid_out(blocks))
+}
+
+type Fault = power_cut | failed_change
+
+// Makes a run in which the disk goes wrong after this many changes, unless it ends first.
+fn faulty_run(settings: Settings, limit: Size, fault: Fault, changes: Size, seed: Int) {
+  match fault {
+    :power_cut => Disk.power_loss_after = changes
+    :failed_change => Disk.failing_changes = [changes]
+  }
+
+  writes_before = Disk.write_at.calls.size
+  _ = settings.start(limit).finish(() => {}) catch io.Error(_) {}
+  expect Disk.write_at.calls.size - writes_before <= limit
+
+  Disk.failing_changes = []
+  if fault == :power_cut { Disk.restart(seed) }
+}
+
+// Each run may have to undo the last one's commit, out of its own budget.
+test "runs that are cut short keep to their budgets, and later ones finish the job" (
+  seed: u32,
+  settings: Settings,
+  budget: SmallBudget,
+  fault: Fault,
+) {
+  var rng = random.new(seed), model = random_tree(edit rng, 150)
+  for _ in 0..8 {
+    good = good_pages(settings)
+    before = layout()
+    faulty_run(settings, budget, fault, rng.below(budget), rng.below(1000))
+    expect scan() == model.scan()
+    expect_left_alone(good)
+    expect_no_more_scattered(before, layout())
+  }
+
+  _ = expect_runs_to_end(settings, budget, model)
 }

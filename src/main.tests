@@ -181,6 +181,25 @@ test "whatever fails in a run, the rows are the same, and the next run finishes"
   })
 }
 
+// The run stops at its budget, and the next has to pay for undoing any step that's half done.
+test "whatever fails in a run with a budget, later ones with budgets finish" with scenarios {
+  with_tree(30, () => {
+    rows = output_of("scan t")
+    simulate(() => { _ = run_command("defrag t --spare 3 --budget 30") })
+    expect output_of("scan t") == rows
+
+    var runs = 1
+    while not output_of("defrag t --spare 3 --budget 30").ends_with("; finished\n") {
+      runs += 1
+      expect runs <= 4
+    }
+
+    main_host().power_loss()
+    expect output_of("scan t") == rows
+    expect output_of("map t").starts_with("0 jumps")
+  })
+}
+
 test "a run's recovery can fail too" with scenarios {
   // A run that's interrupted may leave the same rows in other pages, so the bytes aren't compared.
   with_tree(12, () => check_all_or_nothing("defrag t --spare 2", reads: ["scan t"], ignored_files: [
