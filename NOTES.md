@@ -5,8 +5,9 @@
   out in leaves while each adds jumps, since the limit goes by the net change in leaves. The report
   keeps its form, so it says "finished, but found no room", and a second run can then do more.
 - **May the file grow for a range that fits in no hole?** Small runs can leave only holes that are
-  shorter than a range that's still scattered. Rules 2 and 5 then outrank rule 6: it's left as it is,
-  and every run says that it found no room. A large enough `--spare` makes room for it.
+  shorter than a range that's still scattered. So can runs with the default options, once a growing
+  index has used up its free pages. Rules 2 and 5 then outrank rule 6: the range is left as it is, and
+  every run says that it found no room. A large enough `--spare` makes room for it.
 
 ## Rules that must always hold
 1. A scan returns the same rows in the same order after every step of a run, and after a kill or a

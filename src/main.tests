@@ -4,6 +4,7 @@ import server/scenarios {
   CommandResult, check_all_or_nothing, check_concurrent, main_host, read_file_bytes, run_command,
   start_command, wait, write_file,
 }
+import ./samples { Block }
 
 fn output_of(arguments: Str, input: [u8] = []) -> Text {
   result = run_command(arguments, input)
@@ -166,6 +167,27 @@ test "a budget that's too small for any step changes nothing" with scenarios {
     expect output_of("defrag t --budget 5")
       .ends_with("wrote 0 pages of 5 allowed in 0 steps; stopped, as the next step would write 8\n")
     expect read_file_bytes("t") == bytes
+  })
+}
+
+// Six scattered leaves are in three holes of two pages, and the file ends with four branches.
+test "a run says when it found no room, and another spare page makes room" with scenarios {
+  scenarios.run(main, autostart: false, () => {
+    settled = [1, 7, 15, 23, 31].map(first_page => Block { first_page, rows: List.filled(6, 10) })
+    scattered = [13, 21, 29, 14, 22, 30].map(first_page => Block { first_page, rows: [10] })
+    _ = samples.laid_out(settled[..1] + scattered + settled[1..])
+    (bytes, rows) = (read_file_bytes("tree"), output_of("scan tree"))
+
+    stuck = "10 jumps in a full scan of 36 leaves, 96% full; 0 of 41 pages free\n"
+      + "       0  +AABCCDIJKKLMegNNOPPQfhRSSTUUfhVWXXYZ++++\n"
+    expect output_of("defrag tree --fill 100 --range 6 --spare 1")
+      == "before: {stuck}after: {stuck}{report.legend}"
+        + "wrote 0 pages in 0 steps; finished, but found no room for 1 range\n"
+    expect read_file_bytes("tree") == bytes
+
+    placed = output_of("defrag tree --fill 100 --range 6 --spare 2")
+    expect placed.contains("after: 5 jumps") and placed.ends_with("; finished\n")
+    expect output_of("scan tree") == rows
   })
 }
 
