@@ -32,7 +32,7 @@ fn random_tree(edit rng: random.Rng, puts: Size) -> Model {
 // The pages of every `range` leaves that are in order and full enough, with their contents. It's
 // worked out from the rows, in the slow way.
 fn good_pages(settings: Settings) -> Map<Int, List<u8>> {
-  opened = tree.open("tree", :read)
+  var opened = tree.open("tree", :read)
   leaves = opened.outline().leaves
   sizes = leaves.map(leaf => opened.rows(leaf).map(row => 4 + row.key.size + row.value.size))
   var good = Map<Int, List<u8>>()

@@ -81,6 +81,39 @@ test "damage is reported" with scenarios {
   })
 }
 
+// A lost write leaves an old copy of a leaf, whose checksum is good. This puts one in page 1.
+fn expect_old_leaf_reported(blocks: [Block], ids: [Int], command: Str) {
+  scenarios.run(main, autostart: false, () => {
+    _ = samples.laid_out(blocks)
+    rows =
+      ids.map(id => page.Row { key: copy id.zero_pad(5).bytes, value: List.filled(15, u8('o')) })
+    good = read_file_bytes("tree") else panic("the tree was written")
+    bytes = good[..256] + page.encode_leaf(1, 256, rows) + good[512..]
+    write_file("tree", bytes)
+
+    result = run_command(command)
+    expect result.exit_code == 3 and result.stderr == "leaforder: page 1 is damaged\n"
+    expect not result.stdout.contains("ooo") and read_file_bytes("tree") == bytes
+  })
+}
+
+// It has the size and the first key that its parent expects, but its last key is the next leaf's.
+test "an old leaf that overlaps the next is reported by every command" with scenarios {
+  expect_old_leaf_reported(
+    [3, 1, 4, 2].map(first_page => Block { first_page, rows: [3] }),
+    [10, 11, each(20, 25)],
+    each("scan tree", "get tree 00011", "put tree 00012 new", "delete tree 00010", "defrag tree"),
+  )
+}
+
+test "an old leaf in a step's way is reported, and isn't moved as if it were good" with scenarios {
+  expect_old_leaf_reported(
+    [2, 4, 1, 3].map(first_page => Block { first_page, rows: [10] }),
+    if each(true, false) { [20, 21] } else { List.filled_by(9, at => 20 + at) + [30] },
+    "defrag tree --fill 100 --spare 1",
+  )
+}
+
 test "whatever fails, a batch of edits happens completely or not at all" with scenarios {
   with_tree(12, () => check_all_or_nothing("apply t", scrambled_puts(30, "new"), reads: ["scan t"]))
 }

@@ -1,5 +1,5 @@
 // Reads the tree as it was last committed, checking each page against what its parent says of it.
-import ./page { Branch, Child, Damage, PageNumber, Row }
+import ./page { Branch, Child, Damage, Key, PageNumber, Row }
 import ./pager { Pager }
 
 // Where everything is. A page that's neither a branch nor a leaf here is free.
@@ -28,10 +28,17 @@ pub fn read_branch(pager: Pager, entry: Child, level: Size) -> Branch {
   branch
 }
 
-pub fn read_leaf(pager: Pager, entry: Child) -> List<Row> {
+// `next_key` is the lowest key of the next leaf, if there's one.
+pub fn read_leaf(pager: Pager, entry: Child, next_key: Key?) -> List<Row> {
   :leaf(rows) = read_node(pager, entry.page) else fail Damage.bad_page(entry.page)
-  if page.leaf_entry(entry.page, rows) != entry { fail Damage.bad_page(entry.page) }
+  check_leaf(entry.page, rows, entry, next_key)
   rows
+}
+
+// An old copy of a leaf has a good checksum, so only its place in the tree can give it away.
+pub fn check_leaf(number: PageNumber, rows: [Row], entry: Child?, next_key: Key?) {
+  overlaps_next = next_key is some(key) and rows[rows.size - 1].key >= key
+  if overlaps_next or entry != page.leaf_entry(number, rows) { fail Damage.bad_page(number) }
 }
 
 // Reads every branch, and no leaf.
@@ -69,11 +76,6 @@ fn Outline.add(
 // Passes each row to `visit`, in key order.
 pub fn Outline.scan<E>(self, pager: Pager, visit: fn(Row) fails E) {
   for index, leaf in @leaves {
-    rows = read_leaf(pager, leaf)
-    if @leaves.get(index + 1) is some(next) and rows[rows.size - 1].key >= next.key {
-      fail Damage.bad_page(leaf.page)
-    }
-
-    for row in rows { visit(row) }
+    for row in read_leaf(pager, leaf, @leaves.get(index + 1)?.key) { visit(row) }
   }
 }

@@ -80,7 +80,7 @@ pub fn Tree.put(edit self, take row: Row) {
     return @replace_child(path, @store_rows(number, [row]))
   }
 
-  var rows = @take_rows(leaf)
+  var rows = @take_rows(path, leaf)
   at = rows.partition_point(other => other.key < row.key)
   if at < rows.size and rows[at].key == row.key { rows[at] = row } else { rows.insert(at, row) }
   @replace_child(path, @store_rows(leaf.page, rows))
@@ -91,7 +91,7 @@ pub fn Tree.delete(edit self, key: [u8]) {
   path = @path_to(key)
   leaf = @child_at(path) else return
 
-  var rows = @take_rows(leaf)
+  var rows = @take_rows(path, leaf)
   rows.retain(row => row.key != key)
   @replace_child(path, @store_rows(leaf.page, rows))
 }
@@ -137,9 +137,10 @@ pub fn Tree.give_way<E>(edit self, wait: fn() fails E) -> Bool {
   was_changed
 }
 
-pub fn Tree.rows(self, leaf: Child) -> List<Row> {
+pub fn Tree.rows(edit self, leaf: Child) -> List<Row> {
   if @changed_leaves.get(leaf.page) is some(rows) { return rows }
-  outline.read_leaf(@pager, leaf)
+  path = @path_to(leaf.key)
+  outline.read_leaf(@pager, leaf, @key_after(path))
 }
 
 // Returns the leaves in key order from the one where `key` belongs, for as long as they're wanted.
@@ -204,10 +205,17 @@ pub fn Tree.move_page(edit self, take node: page.Node, from: PageNumber, to: Pag
   @replace_child(parents, entries)
 }
 
-pub fn Tree.node(self, number: PageNumber) -> page.Node {
+pub fn Tree.node(edit self, number: PageNumber) -> page.Node {
   if @branches.get(number) is some(branch) { return :branch(branch) }
   if @changed_leaves.get(number) is some(rows) { return :leaf(rows) }
-  outline.read_node(@pager, number)
+
+  node = outline.read_node(@pager, number)
+  if node is :leaf(rows) {
+    path = @path_to(rows[0].key)
+    outline.check_leaf(number, rows, @child_at(path), @key_after(path))
+  }
+
+  node
 }
 
 // Puts new leaves in place of consecutive old ones. Each goes in one of their pages, or in a page
@@ -229,8 +237,8 @@ pub fn Tree.replace_leaves(
 }
 
 // Like `rows`, but with no copy. The caller has to store the leaf again.
-fn Tree.take_rows(edit self, leaf: Child) -> List<Row> {
-  @changed_leaves.swap_remove(leaf.page) else outline.read_leaf(@pager, leaf)
+fn Tree.take_rows(edit self, path: [Turn], leaf: Child) -> List<Row> {
+  @changed_leaves.swap_remove(leaf.page) else outline.read_leaf(@pager, leaf, @key_after(path))
 }
 
 // Finds the leaf where `key` belongs.
