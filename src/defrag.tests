@@ -515,3 +515,21 @@ test "runs that are cut short keep to their budgets, and later ones finish the j
 
   _ = expect_runs_to_end(settings, budget, model)
 }
+
+fn is_reported_damaged() -> Bool {
+  _ = scan() catch page.Damage(_) { return true }
+  false
+}
+
+// Whatever a run rewrites gets a new checksum and a new entry in its parent.
+test "a run never makes an old copy of a page pass for a good one" (seed: u32, settings: Settings) {
+  var rng = random.new(seed), model = random_tree(edit rng, 100)
+  earlier = copy Fs.files["tree"]
+  model.edit_randomly(edit rng, 1000, 50, 200)
+
+  at = 256 * (1 + rng.below(earlier.size / 256 - 1))
+  io.open_to_write("tree").write_at(at, earlier[at..at + 256])
+  was_reported = is_reported_damaged()
+  _ = settings.start(none).finish(() => {}) catch page.Damage(_) { expect was_reported }
+  expect is_reported_damaged() == was_reported
+}
