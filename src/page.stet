@@ -5,6 +5,8 @@
 //     header     magic:8 page_size:4 page_count:4 root:4 bookmark:4 generation:8
 //     leaf       0:1 count:2 (key_size:2 key value_size:2 value)...
 //     branch     level:1 count:2 (key_size:2 key page:4 used:2 first_row:2)...
+part page_proofs
+
 import crc
 import cursor
 
@@ -86,10 +88,18 @@ pub fn branch_entry(page: PageNumber, children: [Child]) -> Child {
 // It starts from the page's number, so a page that's found in the wrong place is damaged too.
 fn checksum(number: PageNumber, body: [u8]) -> u32 { crc.crc32c(u32.wrap(number), body) }
 
-fn build(number: PageNumber, page_size: PageSize, fill: fn(edit List<u8>)) -> List<u8> {
+// Starts a page, with room for its checksum.
+fn blank(page_size: PageSize) -> List<u8> {
   var image = List.filled(checksum_size, u8(0))
   image.reserve(page_size)
-  fill(edit image)
+  image
+}
+
+// Pads a page, and fills in its checksum.
+fn seal(number: PageNumber, page_size: PageSize, take image: List<u8>) -> List<u8> {
+  require image.size >= checksum_size
+  claim is_sealed(number, page_size, result, (old image)[checksum_size..])
+
   if image.size > page_size { panic("a page's contents always fit it") }
 
   image.grow_to(page_size, 0)
@@ -106,60 +116,165 @@ fn checked_body(number: PageNumber, image: [u8]) -> [u8] {
 }
 
 fn put_field(edit image: List<u8>, field: [u8]) {
+  claim image == old image + field_bytes(field) and field.size < 1 << 16
+
   image.put_le16(u16(field.size))
   image.extend(field)
 }
 
 fn read_field(edit input: cursor.Cursor) -> List<u8> {
+  claim every field: List<u8> {
+    if field.size < 1 << 16 and (old input.rest).starts_with(field_bytes(field)) {
+      succeeds and result == field and old input.rest == field_bytes(field) + input.rest
+    }
+  }
+
   size = input.le16()
   copy input.bytes(size)
 }
 
-pub fn encode_leaf(number: PageNumber, page_size: PageSize, rows: [Row]) -> List<u8> {
-  build(number, page_size, (edit image) => {
-    image.push(0)
-    image.put_le16(u16(rows.size))
-    for row in rows {
-      put_field(edit image, row.key)
-      put_field(edit image, row.value)
-    }
-  })
-}
+fn put_row(edit image: List<u8>, row: Row) {
+  claim image == old image + row_bytes(row) and row_fits(row)
 
-pub fn encode_branch(number: PageNumber, page_size: PageSize, branch: Branch) -> List<u8> {
-  build(number, page_size, (edit image) => {
-    image.push(u8(branch.level))
-    image.put_le16(u16(branch.children.size))
-    for child in branch.children {
-      put_field(edit image, child.key)
-      image.put_le32(u32(child.page))
-      image.put_le16(u16(child.used))
-      image.put_le16(u16(child.first_row))
-    }
-  })
+  put_field(edit image, row.key)
+  put_field(edit image, row.value)
 }
 
 fn read_row(edit input: cursor.Cursor) -> Row {
+  claim every row: Row {
+    if row_fits(row) and (old input.rest).starts_with(row_bytes(row)) {
+      succeeds and result == row and old input.rest == row_bytes(row) + input.rest
+    }
+  }
+
   key = read_field(edit input)
   Row { key, value: read_field(edit input) }
 }
 
+fn put_child(edit image: List<u8>, child: Child) {
+  claim image == old image + child_bytes(child) and child_fits(child)
+
+  put_field(edit image, child.key)
+  image.put_le32(u32(child.page))
+  image.put_le16(u16(child.used))
+  image.put_le16(u16(child.first_row))
+}
+
 fn read_child(edit input: cursor.Cursor) -> Child {
+  claim every child: Child {
+    if child_fits(child) and (old input.rest).starts_with(child_bytes(child)) {
+      succeeds and result == child and old input.rest == child_bytes(child) + input.rest
+    }
+  }
+
   key = read_field(edit input)
   page = input.le32()
   used = input.le16()
   Child { key, page, used, first_row: input.le16() }
 }
 
+pub fn encode_leaf(number: PageNumber, page_size: PageSize, rows: [Row]) -> List<u8> {
+  claim is_sealed(number, page_size, result, leaf_bytes(rows)) and leaf_fits(rows)
+
+  var image = blank(page_size)
+  image.push(0)
+  image.put_le16(u16(rows.size))
+  spec start = image
+  for at, row in rows {
+    invariant image == start + rows[..at].flat_map(row_bytes) and rows[..at].all(row_fits)
+
+    put_row(edit image, row)
+  }
+
+  seal(number, page_size, image)
+}
+
+pub fn encode_branch(number: PageNumber, page_size: PageSize, branch: Branch) -> List<u8> {
+  claim is_sealed(number, page_size, result, branch_bytes(branch)) and branch_fits(branch)
+
+  var image = blank(page_size)
+  image.push(u8(branch.level))
+  image.put_le16(u16(branch.children.size))
+  spec start = image
+  for at, child in branch.children {
+    invariant image == start + branch.children[..at].flat_map(child_bytes)
+    invariant branch.children[..at].all(child_fits)
+
+    put_child(edit image, child)
+  }
+
+  seal(number, page_size, image)
+}
+
+fn read_rows(edit input: cursor.Cursor, count: Size) -> List<Row> {
+  claim every rows: List<Row> {
+    if are_rows_next(old input.rest, count, rows) { succeeds and result == rows }
+  }
+
+  var found = List<Row>()
+  found.reserve(count)
+  for at in 0..count {
+    invariant every rows: List<Row> {
+      if are_rows_next(old input.rest, count, rows) {
+        found == rows[..at] and input.rest.starts_with(rows[at..].flat_map(row_bytes))
+      }
+    }
+
+    prove every rows: List<Row> {
+      if rows.size == count {
+        rows[at..].flat_map(row_bytes) == row_bytes(rows[at]) + rows[at + 1..].flat_map(row_bytes)
+      }
+    }
+
+    found.push(read_row(edit input))
+  }
+
+  found
+}
+
+fn read_children(edit input: cursor.Cursor, count: Size) -> List<Child> {
+  claim every children: List<Child> {
+    if are_children_next(old input.rest, count, children) { succeeds and result == children }
+  }
+
+  var found = List<Child>()
+  found.reserve(count)
+  for at in 0..count {
+    invariant every children: List<Child> {
+      if are_children_next(old input.rest, count, children) {
+        found == children[..at] and input.rest.starts_with(children[at..].flat_map(child_bytes))
+      }
+    }
+
+    prove every children: List<Child> {
+      if children.size == count {
+        children[at..].flat_map(child_bytes)
+          == child_bytes(children[at]) + children[at + 1..].flat_map(child_bytes)
+      }
+    }
+
+    found.push(read_child(edit input))
+  }
+
+  found
+}
+
 fn read_node(body: [u8]) -> Node {
+  claim every rows: List<Row> {
+    if leaf_fits(rows) and body.starts_with(leaf_bytes(rows)) { succeeds and result == :leaf(rows) }
+  }
+
+  claim every branch: Branch {
+    if branch.level > 0 and branch_fits(branch) and body.starts_with(branch_bytes(branch)) {
+      succeeds and result == :branch(branch)
+    }
+  }
+
   var input = cursor.new(body)
   level = input.u8()
   count = input.le16()
-  if level == 0 {
-    return :leaf(List.filled_by(count, _ => read_row(edit input)))
-  }
-
-  :branch(Branch { level, children: List.filled_by(count, _ => read_child(edit input)) })
+  if level == 0 { return :leaf(read_rows(edit input, count)) }
+  :branch(Branch { level, children: read_children(edit input, count) })
 }
 
 fn Node.is_valid(self, max_bytes: Size) -> Bool {
@@ -174,6 +289,10 @@ fn Node.is_valid(self, max_bytes: Size) -> Bool {
 }
 
 pub fn decode_node(number: PageNumber, page_size: PageSize, image: [u8]) -> Node {
+  // A page is only accepted if its checksum is right, and a leaf if its keys are in order.
+  claim if succeeds { has_good_checksum(number, image) }
+  claim if succeeds and result is :leaf(rows) { is_leaf(rows, page_size) }
+
   body = checked_body(number, image)
   node = read_node(body) catch _ { fail Damage.bad_page(number) }
   if not node.is_valid(max_row_bytes(page_size)) { fail Damage.bad_page(number) }
@@ -181,14 +300,16 @@ pub fn decode_node(number: PageNumber, page_size: PageSize, image: [u8]) -> Node
 }
 
 pub fn Header.encode(self) -> List<u8> {
-  build(0, @page_size, (edit image) => {
-    image.extend(magic)
-    image.put_le32(u32(@page_size))
-    image.put_le32(u32(@page_count))
-    image.put_le32(u32(@root))
-    image.put_le32(u32(@bookmark else 0))
-    image.put_le64(@generation)
-  })
+  claim is_sealed(0, @page_size, result, header_bytes(self)) and header_fits(self)
+
+  var image = blank(@page_size)
+  image.extend(magic)
+  image.put_le32(u32(@page_size))
+  image.put_le32(u32(@page_count))
+  image.put_le32(u32(@root))
+  image.put_le32(u32(@bookmark else 0))
+  image.put_le64(@generation)
+  seal(0, @page_size, image)
 }
 
 // Reads the page size from the first bytes of a file, before the header's checksum can be tested.
@@ -202,6 +323,15 @@ pub fn page_size_in(start: [u8]) -> PageSize {
 }
 
 fn read_header(page_size: PageSize, fields: [u8]) -> Header {
+  claim every header: Header {
+    if header.page_size == page_size
+        and header.bookmark != 0
+        and header_fits(header)
+        and fields.starts_with(header_fields(header)) {
+      succeeds and result == header
+    }
+  }
+
   var input = cursor.new(fields)
   page_count = input.le32()
   root = input.le32()
@@ -211,6 +341,10 @@ fn read_header(page_size: PageSize, fields: [u8]) -> Header {
 }
 
 pub fn decode_header(image: [u8]) -> Header {
+  claim if succeeds {
+    has_good_checksum(0, image) and image.size == result.page_size
+  }
+
   page_size = page_size_in(image)
   if image.size != page_size { fail Damage.bad_page(0) }
 

@@ -1,3 +1,5 @@
+import codec
+
 fn row(key: Str, value: Str) -> Row { Row { key: copy key.bytes, value: copy value.bytes } }
 
 fn sample_rows() -> List<Row> { [row("", "empty key"), row("a", ""), row("b", "two")] }
@@ -18,6 +20,23 @@ test "a leaf, a branch and a header read back" {
   }
 
   expect decode_header(header.encode()) == header
+}
+
+fn padded(hex: Str) -> List<u8> {
+  var image = codec.from_hex(hex) else panic("the test's bytes are in hex")
+  image.grow_to(256, 0)
+  image
+}
+
+// The proofs would still pass if the writer and the reader changed together, and left old files
+// unreadable. These are the pages of a file with one row.
+test "the format stays as it is" {
+  rows = [row("k", "value")]
+  header = Header { page_size: 256, page_count: 3, root: 1, generation: 1 }
+  root = Branch { level: 1, children: [leaf_entry(2, rows)] }
+  expect header.encode() == padded("2c6cbc234c4541464f5244310001000003000000010000000000000001")
+  expect encode_branch(1, 256, root) == padded("2fb650bb01010001006b020000000a000a")
+  expect encode_leaf(2, 256, rows) == padded("cc2d558a00010001006b050076616c7565")
 }
 
 test "rows can fill a page to its capacity" {
@@ -47,7 +66,7 @@ test "a leaf that's empty or out of order is damage" {
 }
 
 test "any bytes under a good checksum are read or refused" (body: List<u8>) {
-  image = build(1, 256, (edit out) => out.extend(body.first_items(252)))
+  image = seal(1, 256, blank(256) + body.first_items(252))
   _ = decode_node(1, 256, image) catch damage { expect damage == :bad_page(1) }
 }
 
