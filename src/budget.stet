@@ -1,3 +1,5 @@
+import io
+
 // How many pages a command may write, and how many it has been charged for. With no limit, it only
 // counts them.
 pub type Budget { pub readonly limit: Size?, pub readonly spent: Size = 0 }
@@ -23,6 +25,13 @@ pub fn Budget.spend(edit self, pages: Size) {
 
   if not @allows(pages) { fail OverBudget { needed: pages } }
   @spent += pages
+}
+
+// The writes so far have all been charged to a budget, which had room for them.
+pub spec fn pays_for_writes(before: Budget, now: Budget) -> Bool {
+  now.limit == before.limit
+    and io.File.write_at.calls.size <= now.spent - before.spent
+    and if before.limit is some(limit) { io.File.write_at.calls.size <= limit - before.spent }
 }
 
 test "a budget can be spent to its last page" {

@@ -1,7 +1,7 @@
 // A run of the defragmenter. It works in passes: each surveys the tree, and goes through the ranges
 // that need work, one committed step at a time.
 import io
-import ./budget { Budget, OverBudget }
+import ./budget { Budget, OverBudget, pays_for_writes }
 import ./holes { Holes }
 import ./pack
 import ./page { Child, Key, PageNumber }
@@ -59,6 +59,8 @@ pub fn Run.finish<E>(edit self, pause: fn() fails E) -> Ending {
   }
 
   loop {
+    invariant pays_for_writes(old @budget, @budget)
+
     surveyed = @survey()
     is_whole_tree = not surveyed.is_settled.has(true)
     var pass = Pass {
@@ -88,7 +90,11 @@ fn ending_without(ranges_left: Size) -> Ending {
 }
 
 fn Run.make_pass<E>(edit self, edit pass: Pass, pause: fn() fails E) {
+  claim pays_for_writes(old @budget, @budget)
+
   while pass.plan.next(@budget) is some(planned) {
+    invariant pays_for_writes(old @budget, @budget)
+
     @allow_spares(edit pass.holes)
     leaves = @movable_leaves(edit pass, planned)
     if leaves.is_empty() { continue }
@@ -153,8 +159,12 @@ fn Run.move<E>(
   first_page: PageNumber,
   pause: fn() fails E,
 ) {
+  claim pays_for_writes(old @budget, @budget)
+
   var rest: Stretch? = stretch, next_page = first_page
   while rest is some(remaining) and pass.holes.starting_at(next_page) is some(hole) {
+    invariant pays_for_writes(old @budget, @budget)
+
     progress = @commit_step(remaining, next_page, hole.size, pass.is_whole_tree)
     pass.holes.fill(next_page, progress.placed)
     next_page += progress.placed
@@ -187,6 +197,7 @@ fn Run.commit_step(
   }
 
   claim if succeeds { @added == (old @added).plus(result.added) }
+  claim pays_for_writes(old @budget, @budget)
 
   // A sweep of the whole tree ends with no jumps, so it may add any number on the way.
   is_sweep = is_whole_tree and @budget.limit is none

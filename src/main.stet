@@ -8,9 +8,20 @@ import ./budget { Budget, OverBudget }
 import ./defrag { Run }
 import ./edits { Edit }
 import ./page
+import ./pager
 import ./report
 import ./survey { Goal, Survey }
 import ./tree
+
+// Once a file has been made, it's only changed by commits.
+claim never uses files except [
+  files.read,
+  pager.create,
+  pager.write_commit,
+  io.open_to_write,
+  io.File.lock,
+  io.File.unlock,
+]
 
 // Keeps rows in a page tree, and puts its leaves back in order a little at a time.
 type Command =

@@ -4,7 +4,7 @@
 // after each. The cut is the moment at which it takes effect. While a journal is there, readers see
 // its pages in place of the file's, and the next commit begins by writing them back.
 import io
-import ./budget { Budget }
+import ./budget { Budget, pays_for_writes }
 import ./journal { PageImage }
 import ./page { Damage, Header, PageNumber, PageSize }
 
@@ -76,6 +76,8 @@ pub fn Pager.relock(edit self) -> Bool {
 }
 
 pub fn Pager.read(self, number: PageNumber) -> List<u8> {
+  claim if succeeds and @unfinished.get(number) is some(image) { result == image }
+
   if number >= @header.page_count { fail Damage.bad_page(number) }
   if @unfinished.get(number) is some(image) { return image }
   @file.read_exact(number * @header.page_size, @header.page_size) else fail Damage.bad_page(number)
@@ -90,19 +92,47 @@ pub fn Pager.commit(
   were_free: Set<PageNumber>,
   edit budget: Budget,
 ) {
-  require changed.page_size == @header.page_size, changed.page_count >= @header.page_count
+  require changed.page_size == @header.page_size, changed.page_count >= @header.page_count > 0
+  require every written in pages { written.number < changed.page_count }
+
+  // The journal has the old contents of every page that's written and wasn't free, and lies past
+  // all of the pages.
+  claim before write_commit(_, page_size, commit) {
+    last Pager.pages_to_save(_, overwritten, free) returned saved
+      and overwritten == commit.pages
+      and identical(free, were_free)
+      and lays_out(
+        commit.journal,
+        journal.journal_bytes(page_size, saved),
+        page_size,
+        changed.page_count,
+      )
+  }
+
+  claim before write_commit(_, page_size, commit) {
+    page_size == changed.page_size
+      and commit.old_size == old @header.page_count * page_size
+      and commit.new_size == changed.page_count * page_size
+      and (every written in old pages { commit.pages.has(written) })
+      and commit.pages.any(written => written.number == 0)
+      and every written in commit.pages { written.number < changed.page_count }
+  }
+
+  // It first writes back all that readers were seeing in an unfinished commit's journal.
+  claim before write_commit(_, _, commit) {
+    commit.undo.size == old @unfinished.size
+      and every number, image in old @unfinished { commit.undo.has(PageImage { number, image }) }
+  }
+
+  claim if succeeds { write_commit returned _ }
+  claim pays_for_writes(old budget, budget)
 
   page_size = @header.page_size
   header = Header { ..changed, generation: @header.generation +% 1 }
   pages.push(PageImage { number: 0, image: header.encode() })
   pages.sort_by(written => written.number)
 
-  var saved = List<PageImage>()
-  for written in pages {
-    if were_free.has(written.number) { continue }
-    saved.push(PageImage { number: written.number, image: @read(written.number) })
-  }
-
+  saved = @pages_to_save(pages, were_free)
   commit = Commit {
     old_size: @header.page_count * page_size,
     new_size: header.page_count * page_size,
@@ -117,9 +147,43 @@ pub fn Pager.commit(
   @unfinished = Map()
 }
 
+// Returns what's in the pages that are about to be overwritten.
+fn Pager.pages_to_save(self, pages: [PageImage], were_free: Set<PageNumber>) -> List<PageImage> {
+  claim if succeeds { saves_all(result, pages, were_free) }
+  claim if succeeds {
+    every saved in result { Pager.read(number: saved.number) returned saved.image }
+  }
+
+  var saved = List<PageImage>()
+  for at, written in pages {
+    invariant saves_all(saved, pages[..at], were_free)
+
+    if were_free.has(written.number) { continue }
+    saved.push(PageImage { number: written.number, image: @read(written.number) })
+  }
+
+  saved
+}
+
+spec fn saves_all(saved: [PageImage], pages: [PageImage], were_free: Set<PageNumber>) -> Bool {
+  saved.map(kept => kept.number)
+    == pages.map(written => written.number).filter(number => not were_free.has(number))
+}
+
+// The pages hold these bytes, from the start of page `first` on.
+spec fn lays_out(pages: [PageImage], bytes: [u8], page_size: Int, first: Int) -> Bool {
+  pages.flat_map(part => part.image) == bytes and every at, part in pages {
+    part.number == first + at and (at == pages.size - 1 or part.image.size == page_size)
+  }
+}
+
 fn as_pages(bytes: [u8], page_size: PageSize, first: PageNumber) -> List<PageImage> {
+  claim lays_out(result, bytes, page_size, first)
+
   var pages = List<PageImage>()
   for chunk in bytes.chunks(page_size) {
+    invariant pages.flat_map(part => part.image) + _rest.remaining().flat_map(part => part) == bytes
+
     pages.push(PageImage { number: first + pages.size, image: chunk })
   }
 
@@ -130,6 +194,41 @@ fn write_commit(file: io.File, page_size: PageSize, commit: Commit) {
   // Every write is of one page at most, and is counted.
   claim before io.File.write_at(_, _, bytes) { bytes.size <= page_size }
   claim io.File.write_at.calls.size <= commit.write_count()
+
+  // Until the whole journal is on the disk, the only other writes are those that undo a commit.
+  claim before io.File.write_at(_, at, bytes) {
+    is_write_of(commit.undo, page_size, at, bytes)
+      or is_write_of(commit.journal, page_size, at, bytes)
+      or (is_write_of(commit.pages, page_size, at, bytes) and was_last_synced(commit.journal))
+  }
+
+  // A journal is only cut off once the new pages, or the old ones again, are on the disk.
+  claim before io.File.resize(_, size) {
+    (size == commit.new_size and was_last_synced(commit.pages))
+      or (size == commit.old_size
+        and was_last_synced(commit.undo)
+        and write_and_sync.calls.size == 1)
+  }
+
+  // A journal that was left behind is synced before it's undone, and cut off before the next.
+  claim before write_and_sync(_, _, pages) {
+    last io.File.size(_) returned size
+      and if size > commit.old_size {
+        (pages == commit.undo and io.File.sync returned _)
+          or io.File.resize(size: commit.old_size) returned _
+      }
+  }
+
+  // Success means that the cut is on the disk, and that nothing failed on the way.
+  claim if succeeds {
+    was_last_synced(commit.pages)
+      and io.File.resize(size: commit.new_size) returned _
+      and after io.File.resize(_, _) returned _ { io.File.sync returned _ }
+  }
+
+  claim if succeeds {
+    write_and_sync never failed and io.File.resize never failed and io.File.sync never failed
+  }
 
   // Clear up after a commit that was cut short. Its journal may not have reached the disk yet.
   if file.size() > commit.old_size {
@@ -144,7 +243,28 @@ fn write_commit(file: io.File, page_size: PageSize, commit: Commit) {
   file.sync()
 }
 
+spec fn is_write_of(pages: [PageImage], page_size: Int, at: Int, bytes: [u8]) -> Bool {
+  any written in pages { at == written.number * page_size and bytes == written.image }
+}
+
+spec fn was_last_synced(pages: [PageImage]) -> Bool {
+  last write_and_sync(_, _, synced) returned _ and synced == pages
+}
+
 fn write_and_sync(file: io.File, page_size: PageSize, pages: [PageImage]) {
+  // Each page is written in its place, and then they're all synced.
+  claim before io.File.write_at(_, at, bytes) {
+    pages.get(io.File.write_at.calls.size) is some(next)
+      and at == next.number * page_size
+      and bytes == next.image
+  }
+
+  claim before io.File.sync(_) {
+    io.File.write_at.calls.size == pages.size and io.File.write_at never failed
+  }
+
+  claim if succeeds { io.File.sync returned _ }
+
   for written in pages {
     if written.image.size > page_size { panic("an image is no longer than a page") }
     file.write_at(written.number * page_size, written.image)
