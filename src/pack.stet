@@ -1,8 +1,8 @@
 // Deals rows out into leaves of a chosen fullness.
-import ./page { Row }
+import ./page { Key, Row }
 
 // The rows of these leaves, as a scan would return them.
-spec fn joined(leaves: [List<Row>]) -> [Row] {
+pub spec fn joined(leaves: [List<Row>]) -> [Row] {
   last = leaves.last() else return []
   joined(leaves[..leaves.size - 1]) + last
 }
@@ -36,6 +36,42 @@ pub fn pack(rows: [Row], target: Int, max_leaves: Size) -> Packed {
   }
 
   packed
+}
+
+// What takes the place of the first `source_count` of some leaves.
+pub data Repacked {
+  leaves: List<List<Row>>,
+  leftover: List<Row>,  // the rows that stay in the last of those
+  source_count: Size,
+  next_key: Key?,  // the first row that wasn't packed
+}
+
+// Fills up to `max_leaves` new leaves from the start of some old ones. The last one that gives up
+// rows may be left with some, and any after it is untouched.
+pub fn repack(take sources: List<List<Row>>, target: Int, max_leaves: Size) -> Repacked {
+  claim result.leaves.size <= max_leaves and result.source_count <= (old sources).size
+  claim joined(result.leaves) + result.leftover == joined((old sources)[..result.source_count])
+
+  var rows = List<Row>(), ends: List<Size> = [0]
+  for at, source in take sources {
+    invariant rows == joined((old sources)[..at]) and ends.size == at + 1
+    invariant every count, end in ends {
+      end <= rows.size and rows[..end] == joined((old sources)[..count])
+    }
+
+    rows.append(source)
+    ends.push(rows.size)
+  }
+
+  packed = pack(rows, target, max_leaves)
+  source_count = ends.partition_point(end => end < packed.row_count)
+  leftover = rows[packed.row_count..ends[source_count]]
+  Repacked {
+    leaves: packed.leaves,
+    leftover,
+    source_count,
+    next_key: rows.get(packed.row_count)?.key,
+  }
 }
 
 // A leaf takes its first row whatever its size, and then as many more as stay within the target.

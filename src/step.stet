@@ -2,7 +2,7 @@
 // moves whatever was in those pages to spare ones, or to the pages that the rows came from. The
 // rest of those are the next step's spares.
 import ./eviction
-import ./pack
+import ./pack { Repacked, joined }
 import ./page { Child, Key, PageNumber, Row }
 import ./page_set { PageSet }
 import ./scatter { Added }
@@ -28,19 +28,18 @@ pub fn place(
 ) -> Progress {
   require max_leaves > 0
 
-  (read_leaves, rows) = read_enough(edit tree, stretch, max_leaves * target)
-  packed = pack.pack(rows, target, max_leaves)
-  placed = packed.leaves.size
-  rest = rows[packed.row_count..]
-
-  // The last leaf that gives up rows may be left with some, and any after it is untouched.
-  last_packed = rows[packed.row_count - 1].key
-  outgoing = read_leaves.filter(leaf => leaf.key <= last_packed)
-  leftover = if read_leaves.get(outgoing.size) is some(untouched) {
-    rest[..rest.partition_point(row => row.key < untouched.key)]
-  } else {
-    rest
+  // The leaves that go into the tree hold just the rows that were read from those that they
+  // replace.
+  claim before Tree.replace_leaves(_, outgoing, incoming, _) {
+    last read_enough returned sources
+      and outgoing.is_prefix_of(sources.entries)
+      and joined(leaves_in(incoming)) == joined(sources.contents[..outgoing.size])
   }
+
+  Sources { entries, contents } = read_enough(edit tree, stretch, max_leaves * target)
+  Repacked { leaves, leftover, source_count, next_key } = pack.repack(contents, target, max_leaves)
+  outgoing = entries[..source_count]
+  placed = leaves.size
 
   var vacated = PageSet()
   for leaf in outgoing[..outgoing.size - Int(not leftover.is_empty())] {
@@ -49,10 +48,18 @@ pub fn place(
 
   eviction_jumps = eviction.make_way(edit tree, first_page, placed, outgoing, edit vacated)
   var incoming = Map<PageNumber, List<Row>>()
-  for offset, leaf in packed.leaves { incoming[first_page + offset] = leaf }
+  for offset, leaf in leaves {
+    invariant leaves_in(incoming) == leaves[..offset]
+    invariant every number, _ in incoming { first_page <= number < first_page + offset }
+
+    incoming[first_page + offset] = leaf
+  }
+
   if not leftover.is_empty() {
-    home = outgoing[outgoing.size - 1].page
-    incoming[if incoming.has(home) { take_spare(edit tree) } else { home }] = leftover
+    var home = outgoing[outgoing.size - 1].page
+    if incoming.has(home) { home = take_spare(edit tree) }
+    if incoming.has(home) { panic("a page that a step fills isn't spare") }
+    incoming[home] = leftover
   }
 
   around = tree.neighbors(outgoing[0].key, outgoing[outgoing.size - 1].key)
@@ -63,14 +70,23 @@ pub fn place(
   }
 
   tree.replace_leaves(outgoing, incoming, vacated)
-  tree.bookmark = if rest.is_empty() { none } else { first_page + placed - 1 }
+  tree.bookmark = if next_key is none { none } else { first_page + placed - 1 }
 
-  next = rest.first() else return Progress { placed, rest: none, added }
-  Progress { placed, rest: Stretch { from: next.key, last: max(next.key, stretch.last) }, added }
+  from = next_key else return Progress { placed, rest: none, added }
+  Progress { placed, rest: Stretch { from, last: max(from, stretch.last) }, added }
 }
 
+spec fn leaves_in(pages: Map<PageNumber, List<Row>>) -> List<List<Row>> {
+  pages.entry_list().map(entry => entry.value)
+}
+
+// Some leaves, and the rows in each.
+data Sources { entries: List<Child>, contents: List<List<Row>> }
+
 // Reads leaves until they have more than `bytes` of rows, or the stretch ends.
-fn read_enough(edit tree: Tree, stretch: Stretch, bytes: Int) -> (List<Child>, List<Row>) {
+fn read_enough(edit tree: Tree, stretch: Stretch, bytes: Int) -> Sources {
+  claim if succeeds { were_read(result.entries, result.contents) }
+
   var found = 0
   leaves = tree.leaves_from(stretch.from, leaf => {
     is_wanted = found <= bytes and leaf.key <= stretch.last
@@ -78,7 +94,20 @@ fn read_enough(edit tree: Tree, stretch: Stretch, bytes: Int) -> (List<Child>, L
     is_wanted
   })
 
-  (leaves, leaves.flat_map(leaf => tree.rows(leaf)))
+  var contents = List<List<Row>>()
+  for at, leaf in leaves {
+    invariant were_read(leaves[..at], contents)
+
+    contents.push(tree.rows(leaf))
+  }
+
+  Sources { entries: leaves, contents }
+}
+
+spec fn were_read(entries: [Child], contents: [List<Row>]) -> Bool {
+  entries.size == contents.size and every at, entry in entries {
+    any Tree.rows(_, leaf) returned rows { leaf == entry and rows == contents[at] }
+  }
 }
 
 fn take_spare(edit tree: Tree) -> PageNumber {
