@@ -2,9 +2,10 @@
 // that need work, one committed step at a time.
 import io
 import ./budget { Budget, OverBudget, pays_for_writes }
-import ./holes { Holes }
+import ./holes { Hole, Holes, marks_settled }
 import ./pack
 import ./page { Child, Key, PageNumber }
+import ./pager { Pager }
 import ./placement { Candidate }
 import ./plan { Plan }
 import ./ranges
@@ -58,6 +59,15 @@ pub fn Run.finish<E>(edit self, pause: fn() fails E) -> Ending {
     io.File.write_at.calls.size <= limit - old @budget.spent
   }
 
+  // Each step goes by the latest survey, which was made after any edits that the run has seen.
+  claim before Run.commit_step(_, _, holes, _, _) {
+    last Run.survey returned surveyed and marks_settled(holes.is_fixed, surveyed)
+  }
+
+  claim before Run.commit_step(_, _, _, _, _) {
+    after Tree.give_way(_, _) returned true { Run.survey returned _ }
+  }
+
   loop {
     invariant pays_for_writes(old @budget, @budget)
 
@@ -89,11 +99,22 @@ fn ending_without(ranges_left: Size) -> Ending {
   if ranges_left > 0 { :no_room(ranges_left) } else { :finished }
 }
 
+// The holes leave out what the latest survey found settled. With none since, they're as at first.
+spec fn follows_surveys(holes: Holes, at_first: Holes) -> Bool {
+  if Run.survey called {
+    last Run.survey returned surveyed and marks_settled(holes.is_fixed, surveyed)
+  } else {
+    holes.is_fixed == at_first.is_fixed
+  }
+}
+
 fn Run.make_pass<E>(edit self, edit pass: Pass, pause: fn() fails E) {
   claim pays_for_writes(old @budget, @budget)
+  claim before Run.commit_step(_, _, holes, _, _) { follows_surveys(holes, old pass.holes) }
 
   while pass.plan.next(@budget) is some(planned) {
     invariant pays_for_writes(old @budget, @budget)
+    invariant follows_surveys(pass.holes, old pass.holes)
 
     @allow_spares(edit pass.holes)
     leaves = @movable_leaves(edit pass, planned)
@@ -160,12 +181,15 @@ fn Run.move<E>(
   pause: fn() fails E,
 ) {
   claim pays_for_writes(old @budget, @budget)
+  claim before Run.commit_step(_, _, holes, _, _) { follows_surveys(holes, old pass.holes) }
+  claim if succeeds { follows_surveys(pass.holes, old pass.holes) }
 
   var rest: Stretch? = stretch, next_page = first_page
   while rest is some(remaining) and pass.holes.starting_at(next_page) is some(hole) {
     invariant pays_for_writes(old @budget, @budget)
+    invariant follows_surveys(pass.holes, old pass.holes)
 
-    progress = @commit_step(remaining, next_page, hole.size, pass.is_whole_tree)
+    progress = @commit_step(remaining, pass.holes, hole, pass.is_whole_tree)
     pass.holes.fill(next_page, progress.placed)
     next_page += progress.placed
     rest = progress.rest
@@ -187,10 +211,23 @@ fn Run.move<E>(
 fn Run.commit_step(
   edit self,
   stretch: Stretch,
-  first_page: PageNumber,
-  room: Size,
+  holes: Holes,
+  hole: Hole,
   is_whole_tree: Bool,
 ) -> Progress {
+  proved require holes.all.has(hole)
+
+  // A settled leaf is never moved out of the way, repacked or written over.
+  claim before Tree.move_page(_, _, from, _) { not holes.is_settled(from) }
+  claim before Tree.commit(_, _) {
+    last step.place returned progress
+      and every number in progress.sources { not holes.is_settled(number) }
+  }
+
+  claim before Pager.commit(_, _, pages, _, _) {
+    every written in pages { not holes.is_settled(written.number) }
+  }
+
   // Nothing is committed before the limit on jumps has been checked.
   claim before Tree.commit(_, _) {
     (is_whole_tree and old @budget.limit is none) or last Added.is_allowed(_) returned true
@@ -202,7 +239,12 @@ fn Run.commit_step(
   // A sweep of the whole tree ends with no jumps, so it may add any number on the way.
   is_sweep = is_whole_tree and @budget.limit is none
   loop {
-    progress = step.place(edit @tree, stretch, @goal.target, first_page, min(@step_size, room))
+    progress = step.place(edit @tree, stretch, @goal.target, hole.start, min(@step_size, hole.size))
+    if progress.sources.any(number => holes.is_settled(number))
+        or @tree.would_write(number => holes.is_settled(number)) {
+      panic("a step keeps away from settled leaves")
+    }
+
     added = @added.plus(progress.added)
     if not is_sweep and not added.is_allowed() {
       if @retry_smaller(progress) { continue }

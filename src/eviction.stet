@@ -15,6 +15,8 @@ pub fn make_way(
   outgoing: [Child],
   edit vacated: PageSet,
 ) -> Int {
+  claim before Tree.move_page(_, _, from, _) { first_page <= from < first_page + count }
+
   // The free ones are taken first, so that nothing is moved into them.
   leaving = Set.of(outgoing.map(leaf => leaf.page))
   var occupied = List<PageNumber>()

@@ -6,7 +6,26 @@ import ./survey { Survey }
 pub data Hole { start: PageNumber, size: Size }
 
 // They're in the file's order. The last one reaches its end, and is there even if it's empty.
-pub type Holes { pub readonly all: List<Hole> }
+pub type Holes {
+  pub readonly all: List<Hole>,
+  // for each page, whether the survey found a settled leaf there
+  pub readonly is_fixed: List<Bool>,
+}
+  // However they're filled and extended, no hole takes in a settled leaf.
+  claim every hole in @all {
+    every number in hole.start..hole.start + hole.size { @is_fixed.get(number) != true }
+  }
+  claim @all.last() is some(last)
+    and every number in last.start..@is_fixed.size { not @is_fixed[number] }
+
+pub fn Holes.is_settled(self, number: PageNumber) -> Bool { @is_fixed.get(number) == true }
+
+// The flags are set for the pages of all the leaves that this survey found settled.
+pub spec fn marks_settled(is_fixed: [Bool], surveyed: Survey) -> Bool {
+  every at, leaf in surveyed.outline.leaves {
+    if surveyed.is_settled[at] { is_fixed.get(leaf.page) == true }
+  }
+}
 
 pub fn Holes.new(surveyed: Survey) -> Holes {
   // No hole takes in the header or a settled leaf.
@@ -16,6 +35,8 @@ pub fn Holes.new(surveyed: Survey) -> Holes {
       every hole in result.all { not (hole.start <= leaf.page < hole.start + hole.size) }
     }
   }
+
+  claim marks_settled(result.is_fixed, surveyed)
 
   var is_fixed = List.filled(surveyed.outline.page_count, false)
   for at, leaf in surveyed.outline.leaves {
@@ -33,7 +54,7 @@ pub fn Holes.new(surveyed: Survey) -> Holes {
     start = number + 1
   }
 
-  Holes { all: all + [Hole { start, size: is_fixed.size - start }] }
+  Holes { all: all + [Hole { start, size: is_fixed.size - start }], is_fixed }
 }
 
 pub fn Holes.has(self, number: PageNumber) -> Bool {

@@ -12,8 +12,9 @@ import ./tree { Tree }
 pub data Stretch { from: Key, last: Key }
 
 pub data Progress {
-  placed: Size,    // the number of leaves that were written to consecutive pages
-  rest: Stretch?,  // the leaves that remain to be placed
+  placed: Size,               // the number of leaves that were written to consecutive pages
+  sources: List<PageNumber>,  // the pages of the leaves that they replace
+  rest: Stretch?,             // the leaves that remain to be placed
   added: Added,
 }
 
@@ -36,6 +37,25 @@ pub fn place(
       and joined(leaves_in(incoming)) == joined(sources.contents[..outgoing.size])
   }
 
+  // It only repacks leaves of its stretch, and reports their pages.
+  claim before Tree.replace_leaves(_, outgoing, _, _) {
+    every leaf in outgoing { stretch.from <= leaf.key <= stretch.last }
+  }
+
+  claim if succeeds {
+    every Tree.replace_leaves(_, outgoing, _, _) returned _ {
+      result.sources == outgoing.map(leaf => leaf.page)
+    }
+  }
+
+  // It only clears pages that it was given, and puts the repacked leaves in them, in order.
+  claim before Tree.move_page(_, _, from, _) { first_page <= from < first_page + max_leaves }
+  claim before Tree.replace_leaves(_, _, incoming, _) {
+    last pack.repack returned repacked and every at, leaf in repacked.leaves {
+      at < max_leaves and incoming.get(first_page + at) == leaf
+    }
+  }
+
   Sources { entries, contents } = read_enough(edit tree, stretch, max_leaves * target)
   Repacked { leaves, leftover, source_count, next_key } = pack.repack(contents, target, max_leaves)
   outgoing = entries[..source_count]
@@ -50,6 +70,7 @@ pub fn place(
   var incoming = Map<PageNumber, List<Row>>()
   for offset, leaf in leaves {
     invariant leaves_in(incoming) == leaves[..offset]
+    invariant every at in 0..offset { incoming.get(first_page + at) == leaves[at] }
     invariant every number, _ in incoming { first_page <= number < first_page + offset }
 
     incoming[first_page + offset] = leaf
@@ -63,7 +84,8 @@ pub fn place(
   }
 
   around = tree.neighbors(outgoing[0].key, outgoing[outgoing.size - 1].key)
-  jumps_before = around.jumps_through(outgoing.map(leaf => leaf.page))
+  sources = outgoing.map(leaf => leaf.page)
+  jumps_before = around.jumps_through(sources)
   added = Added {
     jumps: eviction_jumps + around.jumps_through(incoming.keys()) - jumps_before,
     leaves: incoming.size - outgoing.size,
@@ -72,8 +94,8 @@ pub fn place(
   tree.replace_leaves(outgoing, incoming, vacated)
   tree.bookmark = if next_key is none { none } else { first_page + placed - 1 }
 
-  from = next_key else return Progress { placed, rest: none, added }
-  Progress { placed, rest: Stretch { from, last: max(from, stretch.last) }, added }
+  from = next_key else return Progress { placed, sources, rest: none, added }
+  Progress { placed, sources, rest: Stretch { from, last: max(from, stretch.last) }, added }
 }
 
 spec fn leaves_in(pages: Map<PageNumber, List<Row>>) -> List<List<Row>> {
@@ -86,10 +108,13 @@ data Sources { entries: List<Child>, contents: List<List<Row>> }
 // Reads leaves until they have more than `bytes` of rows, or the stretch ends.
 fn read_enough(edit tree: Tree, stretch: Stretch, bytes: Int) -> Sources {
   claim if succeeds { were_read(result.entries, result.contents) }
+  claim if succeeds {
+    every leaf in result.entries { stretch.from <= leaf.key <= stretch.last }
+  }
 
   var found = 0
   leaves = tree.leaves_from(stretch.from, leaf => {
-    is_wanted = found <= bytes and leaf.key <= stretch.last
+    is_wanted = found <= bytes and stretch.from <= leaf.key <= stretch.last
     found += leaf.used
     is_wanted
   })

@@ -117,6 +117,11 @@ pub fn Tree.commit(edit self, edit budget: Budget) {
   if edit @space is some(space) { space.note_commit() }
 }
 
+// Says whether the next commit would write to any such page, besides the header.
+pub fn Tree.would_write(self, is_wanted: fn(PageNumber) -> Bool) -> Bool {
+  @changed_leaves.any((number, _) => is_wanted(number)) or @changed_branches.any(is_wanted)
+}
+
 // Forgets everything since the last commit.
 pub fn Tree.discard(edit self) {
   @root = @pager.header.root
