@@ -234,6 +234,10 @@ fn Run.commit_step(
   }
 
   claim if succeeds { @added == (old @added).plus(result.added) }
+  claim if succeeds {
+    last step.place returned progress and progress.added == result.added
+  }
+
   claim pays_for_writes(old @budget, @budget)
 
   // A sweep of the whole tree ends with no jumps, so it may add any number on the way.

@@ -2,8 +2,9 @@
 // costs a scan up to two jumps, so leaves that were in order are moved in order.
 import ./page { Child, PageNumber }
 import ./page_set { PageSet }
+import ./scatter { Neighbors }
 import ./space { Space }
-import ./tree { Neighbors, Tree }
+import ./tree { Tree }
 
 // Takes `count` consecutive pages, and moves out everything in them but the outgoing leaves.
 // `vacated` has the other pages that the step empties, and loses those that are used here.
@@ -16,6 +17,8 @@ pub fn make_way(
   edit vacated: PageSet,
 ) -> Int {
   claim before Tree.move_page(_, _, from, _) { first_page <= from < first_page + count }
+  claim if succeeds { result == move_aside.calls.sum(call => call.result else 0) }
+  claim never uses Tree.move_page except [move_aside]
 
   // The free ones are taken first, so that nothing is moved into them.
   leaving = Set.of(outgoing.map(leaf => leaf.page))
@@ -26,19 +29,32 @@ pub fn make_way(
   }
 
   var jumps = 0
-  for number in occupied {
-    node = tree.node(number)
-    around = match node {
-      :leaf(rows) => tree.neighbors(rows[0].key, rows[0].key)
-      :branch(_) => Neighbors {}
-    }
-
-    home = tree.edit_space((edit space) => take_home(edit space, edit vacated, number, around))
-    tree.move_page(node, number, home)
-    jumps += around.jumps_through([home]) - around.jumps_through([number])
-  }
+  for number in occupied { jumps += move_aside(edit tree, number, edit vacated) }
 
   jumps
+}
+
+// Moves the leaf or the branch in one page, and returns the number of jumps that this adds.
+fn move_aside(edit tree: Tree, number: PageNumber, edit vacated: PageSet) -> Int {
+  claim Tree.move_page.calls.size <= 1
+  claim if succeeds {
+    last Tree.move_page(_, node, from, to) returned _ and match node {
+      :leaf(rows) => rows.first() is some(row)
+        and last Tree.neighbors(first: row.key, last: row.key) returned around
+        and around.is_change([from], [to], result)
+      :branch(_) => result == 0
+    }
+  }
+
+  node = tree.node(number)
+  around = match node {
+    :leaf(rows) => tree.neighbors(rows[0].key, rows[0].key)
+    :branch(_) => Neighbors {}
+  }
+
+  home = tree.edit_space((edit space) => take_home(edit space, edit vacated, number, around))
+  tree.move_page(node, number, home)
+  around.jumps_added([number], [home])
 }
 
 // A leaf follows the previous one if it can. Otherwise, if the next leaf is about to follow it, it

@@ -56,6 +56,25 @@ pub fn place(
     }
   }
 
+  // What it reports as added is what making way added, and then the one replacement.
+  claim eviction.make_way.calls.size <= 1 and Tree.replace_leaves.calls.size <= 1
+  claim never uses Tree.move_page except [eviction.make_way]
+  claim if succeeds {
+    after eviction.make_way(_, _, _, _, _) returned _ { Tree.neighbors called }
+  }
+
+  claim if succeeds {
+    last eviction.make_way returned eviction_jumps
+      and last Tree.replace_leaves(_, outgoing, incoming, _) returned _
+      and outgoing.size > 0
+      and last Tree.neighbors(
+        first: outgoing[0].key,
+        last: outgoing[outgoing.size - 1].key,
+      ) returned around
+      and around.is_change(result.sources, incoming.keys(), result.added.jumps - eviction_jumps)
+      and result.added.leaves == incoming.size - outgoing.size
+  }
+
   Sources { entries, contents } = read_enough(edit tree, stretch, max_leaves * target)
   Repacked { leaves, leftover, source_count, next_key } = pack.repack(contents, target, max_leaves)
   outgoing = entries[..source_count]
@@ -85,9 +104,8 @@ pub fn place(
 
   around = tree.neighbors(outgoing[0].key, outgoing[outgoing.size - 1].key)
   sources = outgoing.map(leaf => leaf.page)
-  jumps_before = around.jumps_through(sources)
   added = Added {
-    jumps: eviction_jumps + around.jumps_through(incoming.keys()) - jumps_before,
+    jumps: eviction_jumps + around.jumps_added(sources, incoming.keys()),
     leaves: incoming.size - outgoing.size,
   }
 

@@ -1,6 +1,7 @@
 // Measures how scattered and how empty the leaves are, and finds those that have to be left alone.
 import ./outline { Outline }
 import ./page { Child }
+import ./scatter
 
 // A row can take over a quarter of a leaf, so a much lower target couldn't be met.
 pub type Fill = Int where 30 <= it <= 100, "must be from 30 to 100"
@@ -78,6 +79,7 @@ pub fn is_jump(leaves: [Child], at: Size) -> Bool {
 // The number of jumps that a scan of these leaves makes.
 pub fn jumps(leaves: [Child]) -> Size {
   claim result == range_list(1, leaves.size).count(at => leaves[at].page != leaves[at - 1].page + 1)
+  claim result == scatter.jumps_among(leaves.map(leaf => leaf.page))
 
   var count = 0
   for at in 0..leaves.size { count += Int(is_jump(leaves, at)) }

@@ -8,6 +8,7 @@ import ./outline { Outline }
 import ./page { Branch, Child, PageNumber, PageSize, Row }
 import ./page_set { PageSet }
 import ./pager { Access, Pager }
+import ./scatter { Neighbors }
 import ./space { Space }
 
 pub type Tree {
@@ -29,20 +30,6 @@ Refusal is Shown {
       :too_many_pages => "a file can have at most {page.max_page_count} pages"
     }
   }
-}
-
-// Where the leaves on either side of some others are.
-pub data Neighbors { previous: PageNumber? = none, next: PageNumber? = none }
-
-// The jumps that a scan makes from the previous leaf, through leaves in these pages, to the next.
-pub fn Neighbors.jumps_through(self, pages: [PageNumber]) -> Size {
-  var count = 0, last = @previous
-  for number in pages {
-    if last is some(before) and number != before + 1 { count += 1 }
-    last = number
-  }
-
-  count + Int(last is some(before) and @next is some(next) and next != before + 1)
 }
 
 // One branch on the way from the root to a leaf, and which of its children comes next.
