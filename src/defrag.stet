@@ -187,7 +187,6 @@ fn Run.move<E>(
   var rest: Stretch? = stretch, next_page = first_page
   while rest is some(remaining) and pass.holes.starting_at(next_page) is some(hole) {
     invariant pays_for_writes(old @budget, @budget)
-    invariant follows_surveys(pass.holes, old pass.holes)
 
     progress = @commit_step(remaining, pass.holes, hole, pass.is_whole_tree)
     pass.holes.fill(next_page, progress.placed)

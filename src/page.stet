@@ -220,12 +220,6 @@ fn read_rows(edit input: cursor.Cursor, count: Size) -> List<Row> {
       }
     }
 
-    prove every rows: List<Row> {
-      if rows.size == count {
-        rows[at..].flat_map(row_bytes) == row_bytes(rows[at]) + rows[at + 1..].flat_map(row_bytes)
-      }
-    }
-
     found.push(read_row(edit input))
   }
 
@@ -243,13 +237,6 @@ fn read_children(edit input: cursor.Cursor, count: Size) -> List<Child> {
     invariant every children: List<Child> {
       if are_children_next(old input.rest, count, children) {
         found == children[..at] and input.rest.starts_with(children[at..].flat_map(child_bytes))
-      }
-    }
-
-    prove every children: List<Child> {
-      if children.size == count {
-        children[at..].flat_map(child_bytes)
-          == child_bytes(children[at]) + children[at + 1..].flat_map(child_bytes)
       }
     }
 

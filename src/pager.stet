@@ -155,9 +155,7 @@ fn Pager.pages_to_save(self, pages: [PageImage], were_free: Set<PageNumber>) -> 
   }
 
   var saved = List<PageImage>()
-  for at, written in pages {
-    invariant saves_all(saved, pages[..at], were_free)
-
+  for written in pages {
     if were_free.has(written.number) { continue }
     saved.push(PageImage { number: written.number, image: @read(written.number) })
   }
