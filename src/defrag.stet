@@ -234,7 +234,9 @@ fn Run.commit_step(
 
   claim if succeeds { @added == (old @added).plus(result.added) }
   claim if succeeds {
-    last step.place returned progress and progress.added == result.added
+    last step.place returned progress
+      and @added.jumps == old @added.jumps + progress.added.jumps
+      and @added.leaves == old @added.leaves + progress.added.leaves
   }
 
   claim pays_for_writes(old @budget, @budget)

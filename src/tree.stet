@@ -98,6 +98,8 @@ pub fn Tree.commit(edit self, edit budget: Budget) {
   }
 
   header = page.Header { ..@pager.header, page_count, root: @root, bookmark: @bookmark }
+
+  // allow(slow-guard): It's one comparison for each page that's written.
   @pager.commit(header, pages, @space?.taken else Set(), edit budget)
   @changed_leaves.clear()
   @changed_branches.clear()
