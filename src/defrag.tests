@@ -244,6 +244,37 @@ test "runs with budgets keep the rules among edits, and end once those stop" (
   _ = expect_runs_to_end(settings, 60, model)
 }
 
+// The run has the file open already, and has to find the journal when it takes the lock again.
+test "an edit that fails between two steps happens completely or not at all" (
+  seed: u32,
+  settings: Settings,
+) {
+  var rng = random.new(seed), model = random_tree(edit rng, 150), run = settings.start(none)
+  _ = run.finish(() => {
+    expect scan() == model.scan()
+    var edited = copy model
+    Disk.failing_changes = [rng.below(40)]
+    _ = edited.edit_randomly(edit rng, 1000, 3, 3) catch io.Error(_) {}
+    Disk.failing_changes = []
+
+    if scan() != model.scan() { model = edited }
+    expect scan() == model.scan()
+  })
+
+  _ = take run
+  expect scan() == model.scan()
+}
+
+test "a run ends, even if edits keep making new work for it" {
+  var rng = random.new(1), model = random_tree(edit rng, 400), steps = 0
+  leaves = layout().size
+  _ = Settings {}.start(none).finish(() => {
+    steps += 1
+    expect steps <= 2 * leaves
+    model.edit_randomly(edit rng, 1000, 20, 20)
+  })
+}
+
 type SmallBudget = Int where 24 <= it <= 60
 
 test "runs that can't afford a whole range still get the job done" (

@@ -194,6 +194,16 @@ test "a run leaves ordered leaves, and the halves of a split one, where they are
   })
 }
 
+// Each leaf is 77% full, and would be 87% full with its next row.
+test "the slack decides whether ordered leaves are full enough" with scenarios {
+  scenarios.run(main, autostart: false, () => {
+    _ = samples.laid_out([Block { first_page: 1, rows: List.filled(10, 8) }])
+    expect output_of("defrag tree --fill 100 --slack 14").ends_with(" in 0 steps; finished\n")
+    expect output_of("defrag tree --fill 100 --slack 13")
+      .contains("after: 0 jumps in a full scan of 8 leaves")
+  })
+}
+
 test "a budget that's too small for any step changes nothing" with scenarios {
   with_tree(60, () => {
     bytes = read_file_bytes("t")

@@ -84,6 +84,18 @@ test "undoing a commit is charged too, and reading undoes nothing" {
   expect overwrite(3, edit short) fails OverBudget { needed: 11 }
 }
 
+test "a commit's pages are read back after it, and not those of the journal that it undid" {
+  create_sample()
+  var budget = Budget(none)
+  Disk.power_loss_after = 7
+  overwrite(2, edit budget) catch _ {}
+  Disk.restart(0)
+
+  var pager = open("tree", :write)
+  pager.commit(pager.header, [filled(1, 3)], Set(), edit budget)
+  expect pager.read(1) == filled(1, 3).image and pager.read(2) == filled(2, 1).image
+}
+
 test "relocking says whether anyone else has committed" {
   create_sample()
   var pager = open("tree", :write), budget = Budget(none)
@@ -99,6 +111,7 @@ test "a file that has lost its end is damaged" {
   create_sample()
   io.open_to_write("tree").resize(700)
   expect contents() fails Damage.bad_page(2)
+  expect open("tree", :write) fails Damage.bad_page(2)
 }
 
 test "a whole journal that no commit could have written is damage" {

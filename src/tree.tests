@@ -46,6 +46,20 @@ test "a row can take a quarter of a page" {
   expect opened.put(Row { key: List.filled(64, u8('k')), value: ['v'] }) fails :row_too_large(64)
 }
 
+test "a discarded change leaves nothing for the next commit" {
+  create("tree", 256)
+  var rng = random.new(1), model = Model {}
+  model.edit_randomly(edit rng, 1000, 3)
+  before = open("tree", :read).outline()
+
+  var opened = open("tree", :write), budget = Budget(none)
+  for id in 0..200 { opened.put(Row { key: key_of(id), value: [] }) }
+  opened.bookmark = 2
+  opened.discard()
+  opened.commit(edit budget)
+  expect opened.outline() == before
+}
+
 test "an old copy of a leaf is damage" {
   create("tree", 256)
   var rng = random.new(1), model = Model {}
