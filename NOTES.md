@@ -8,6 +8,10 @@
   shorter than a range that's still scattered. So can runs with the default options, once a growing
   index has used up its free pages. Rules 2 and 5 then outrank rule 6: the range is left as it is, and
   every run says that it found no room. A large enough `--spare` makes room for it.
+- **Does an old copy of a page count as damage?** A disk that loses a write leaves one, with a good
+  checksum. It's reported if it doesn't fit its place in the tree, but a leaf that has the same first
+  key and sizes, and doesn't overlap the next, passes for good. So does a branch whose entries still
+  fit. To catch those, parents would have to keep their children's checksums, in a new file format.
 
 ## Rules that must always hold
 1. A scan returns the same rows in the same order after every step of a run, and after a kill or a
@@ -49,4 +53,5 @@
   taken, so feed edits from a scan to `apply`, which reads its input first, and not to `put`.
 - A key can't hold a tab or a newline, and a value can't hold a newline. Either may be empty.
 - Deleting a row that isn't there succeeds, and `apply` skips empty lines.
+- A journal whose checksum is wrong counts as one that was never finished, and is ignored.
 - An edit that fails with a disk error may still have happened.
