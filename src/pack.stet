@@ -52,6 +52,14 @@ pub fn repack(take sources: List<List<Row>>, target: Int, max_leaves: Size) -> R
   claim result.leaves.size <= max_leaves and result.source_count <= (old sources).size
   claim joined(result.leaves) + result.leftover == joined((old sources)[..result.source_count])
 
+  // The new leaves are those that `pack` makes of all the rows, so its claims hold of them too.
+  claim any pack(given, goal, most) returned packed {
+    given == joined(old sources)
+      and goal == target
+      and most == max_leaves
+      and result.leaves == packed.leaves
+  }
+
   var rows = List<Row>(), ends: List<Size> = [0]
   for at, source in take sources {
     invariant rows == joined((old sources)[..at]) and ends.size == at + 1
