@@ -114,6 +114,26 @@ test "an old leaf in a step's way is reported, and isn't moved as if it were goo
   )
 }
 
+// The root is in page 166, where one of the children of the branch in page 164 used to be.
+test "an old branch that leads back to the root is reported" with scenarios {
+  scenarios.run(main, autostart: false, () => {
+    _ = samples.laid_out([Block { first_page: 1, rows: List.filled(150, 2) }])
+    children = [("00000", 151), ("00120", 166)].map(((key, number)) => page.Child {
+      key: copy key.bytes,
+      page: number,
+    })
+
+    good = read_file_bytes("tree") else panic("the tree was written")
+    branch = page.encode_branch(164, 256, page.Branch { level: 2, children })
+    bytes = good[..164 * 256] + branch + good[165 * 256..]
+    write_file("tree", bytes)
+
+    command = each("get tree 00120", "put tree 00120 new", "delete tree 00120")
+    expect run_command(command) == refusal(3, "page 166 is damaged")
+    expect read_file_bytes("tree") == bytes
+  })
+}
+
 test "whatever fails, a batch of edits happens completely or not at all" with scenarios {
   with_tree(12, () => check_all_or_nothing("apply t", scrambled_puts(30, "new"), reads: ["scan t"]))
 }
