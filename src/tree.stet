@@ -243,7 +243,11 @@ fn Tree.path_to_last(edit self, is_low_enough: fn(Child) -> Bool) -> List<Turn> 
   if not @branches.has(@root) { @branches[@root] = outline.read_root(@pager) }
 
   var path = List<Turn>(), number = @root
+  spec height = @branches[number].level
   loop {
+    // Whatever is in the file, each turn goes down one level, so a search ends.
+    invariant @branches.get(number) is some(reached) and reached.level == height - path.size
+
     branch = @branches[number]
     index = max(branch.children.partition_point(is_low_enough) - 1, 0)
     path.push(Turn { page: number, index })
