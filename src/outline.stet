@@ -21,11 +21,14 @@ pub fn read_root(pager: Pager) -> Branch {
 
 pub fn read_branch(pager: Pager, entry: Child, level: Size) -> Branch {
   :branch(branch) = read_node(pager, entry.page) else fail Damage.bad_page(entry.page)
+  check_branch(branch, entry, level)
+  branch
+}
+
+pub fn check_branch(branch: Branch, entry: Child, level: Size) {
   if branch.level != level or branch.children.first()?.key != entry.key {
     fail Damage.bad_page(entry.page)
   }
-
-  branch
 }
 
 // `next_key` is the lowest key of the next leaf, if there's one.

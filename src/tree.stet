@@ -254,7 +254,9 @@ fn Tree.path_to_last(edit self, is_low_enough: fn(Child) -> Bool) -> List<Turn> 
     if branch.level == 1 { return path }
 
     number = branch.children[index].page
-    if not @branches.has(number) {
+    if @branches.get(number) is some(known) {
+      outline.check_branch(known, branch.children[index], branch.level - 1)
+    } else {
       below = outline.read_branch(@pager, branch.children[index], branch.level - 1)
       @branches[number] = below
     }
