@@ -114,22 +114,37 @@ test "an old leaf in a step's way is reported, and isn't moved as if it were goo
   )
 }
 
-// The root is in page 166, where one of the children of the branch in page 164 used to be.
+// Makes a tree of leaves in order, in which one entry of a branch names the wrong page, as in an
+// old copy of it. Returns the file's bytes.
+fn misdirected_tree(leaves: Size, parent: Size, index: Size, wrong_page: Size) -> List<u8> {
+  _ = samples.laid_out([Block { first_page: 1, rows: List.filled(leaves, 2) }])
+  good = read_file_bytes("tree") else panic("the tree was written")
+  (start, end) = (parent * 256, (parent + 1) * 256)
+  :branch(found) = page.decode_node(parent, 256, good[start..end]) else panic("it's a branch")
+
+  var branch = found
+  branch.children[index].page = wrong_page
+  bytes = good[..start] + page.encode_branch(parent, 256, branch) + good[end..]
+  write_file("tree", bytes)
+  bytes
+}
+
+// The root is in page 166, and its first child in 164.
 test "an old branch that leads back to the root is reported" with scenarios {
   scenarios.run(main, autostart: false, () => {
-    _ = samples.laid_out([Block { first_page: 1, rows: List.filled(150, 2) }])
-    children = [("00000", 151), ("00120", 166)].map(((key, number)) => page.Child {
-      key: copy key.bytes,
-      page: number,
-    })
-
-    good = read_file_bytes("tree") else panic("the tree was written")
-    branch = page.encode_branch(164, 256, page.Branch { level: 2, children })
-    bytes = good[..164 * 256] + branch + good[165 * 256..]
-    write_file("tree", bytes)
-
+    bytes = misdirected_tree(150, parent: 164, index: 1, wrong_page: 166)
     command = each("get tree 00120", "put tree 00120 new", "delete tree 00120")
     expect run_command(command) == refusal(3, "page 166 is damaged")
+    expect read_file_bytes("tree") == bytes
+  })
+}
+
+// The first leaf is in page 1, and the last one's parent in 16.
+test "an old branch that leads to a leaf which a batch has changed is reported" with scenarios {
+  scenarios.run(main, autostart: false, () => {
+    bytes = misdirected_tree(14, parent: 16, index: 1, wrong_page: 1)
+    expect run_command("apply tree", "put\t00002\ta\n{each("put\t00132\tb", "delete\t00130")}")
+      == refusal(3, "page 1 is damaged")
     expect read_file_bytes("tree") == bytes
   })
 }
