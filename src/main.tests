@@ -114,25 +114,12 @@ test "an old leaf in a step's way is reported, and isn't moved as if it were goo
   )
 }
 
-// Makes a tree of leaves in order, in which one entry of a branch names the wrong page, as in an
-// old copy of it. Returns the file's bytes.
-fn misdirected_tree(leaves: Size, parent: Size, index: Size, wrong_page: Size) -> List<u8> {
-  _ = samples.laid_out([Block { first_page: 1, rows: List.filled(leaves, 2) }])
-  good = read_file_bytes("tree") else panic("the tree was written")
-  (start, end) = (parent * 256, (parent + 1) * 256)
-  :branch(found) = page.decode_node(parent, 256, good[start..end]) else panic("it's a branch")
-
-  var branch = found
-  branch.children[index].page = wrong_page
-  bytes = good[..start] + page.encode_branch(parent, 256, branch) + good[end..]
-  write_file("tree", bytes)
-  bytes
-}
-
 // The root is in page 166, and its first child in 164.
 test "an old branch that leads back to the root is reported" with scenarios {
   scenarios.run(main, autostart: false, () => {
-    bytes = misdirected_tree(150, parent: 164, index: 1, wrong_page: 166)
+    _ = samples.laid_out([Block { first_page: 1, rows: List.filled(150, 2) }])
+    samples.misdirect(parent: 164, index: 1, wrong_page: 166)
+    bytes = read_file_bytes("tree")
     command = each("get tree 00120", "put tree 00120 new", "delete tree 00120")
     expect run_command(command) == refusal(3, "page 166 is damaged")
     expect read_file_bytes("tree") == bytes
@@ -142,7 +129,9 @@ test "an old branch that leads back to the root is reported" with scenarios {
 // The first leaf is in page 1, and the last one's parent in 16.
 test "an old branch that leads to a leaf which a batch has changed is reported" with scenarios {
   scenarios.run(main, autostart: false, () => {
-    bytes = misdirected_tree(14, parent: 16, index: 1, wrong_page: 1)
+    _ = samples.laid_out([Block { first_page: 1, rows: List.filled(14, 2) }])
+    samples.misdirect(parent: 16, index: 1, wrong_page: 1)
+    bytes = read_file_bytes("tree")
     expect run_command("apply tree", "put\t00002\ta\n{each("put\t00132\tb", "delete\t00130")}")
       == refusal(3, "page 1 is damaged")
     expect read_file_bytes("tree") == bytes

@@ -90,6 +90,14 @@ pub fn laid_out(blocks: [Block]) -> Model {
   model
 }
 
+// Makes one entry of a branch name the wrong page, as it might in an old copy of that branch.
+pub fn misdirect(parent: Size, index: Size, wrong_page: Size) {
+  :branch(found) = tree.open("tree", :read).node(parent) else panic("a parent is a branch")
+  var branch = found
+  branch.children[index].page = wrong_page
+  io.open_to_write("tree").write_at(parent * 256, page.encode_branch(parent, 256, branch))
+}
+
 // Surveys made-up leaves, given as their pages in key order. A leaf holds 90 bytes, which is the
 // target, or 30 if its page is negative. A range is three leaves.
 pub fn survey_of(pages: [Int]) -> Survey {

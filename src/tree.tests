@@ -2,7 +2,7 @@ import io
 import random
 import system { FakeDisk }
 import ./page { Damage }
-import ./samples { Model, key_of, scan }
+import ./samples { Block, Model, key_of, scan }
 
 with Fs, Disk, FileInfo, FileControl = FakeDisk.new()
 
@@ -69,4 +69,29 @@ test "an old copy of a leaf is damage" {
 
   io.open_to_write("tree").write_at(512, before[512..])
   expect scan() fails Damage.bad_page(2)
+}
+
+// The rows keep their sizes, so no edit needs a free page, for which it would read every branch.
+test "an entry that names any other page is reported, whatever a batch has read before it" (
+  seed: u32,
+) {
+  var rng = random.new(seed)
+  var rows = samples.laid_out([Block { first_page: 1, rows: List.filled(150, 1) }]).scan()
+  rng.shuffle(edit rows)
+
+  layout = open("tree", :read).outline()
+  parent = layout.branches[rng.below(layout.branches.size)]
+  :branch(branch) = open("tree", :read).node(parent) else panic("a parent is a branch")
+  index = rng.below(branch.children.size)
+  others = (layout.branches + layout.leaves.map(leaf => leaf.page)).filter(
+    number => number != branch.children[index].page
+  )
+  samples.misdirect(parent, index, others[rng.below(others.size)])
+
+  var opened = open("tree", :write)
+  for row in rows {
+    opened.put(row) catch Damage(_) { return }
+  }
+
+  panic("every row was put")
 }
