@@ -132,9 +132,18 @@ pub fn Tree.give_way<E>(edit self, wait: fn() fails E) -> Bool {
 }
 
 pub fn Tree.rows(edit self, leaf: Child) -> List<Row> {
-  if @changed_leaves.get(leaf.page) is some(rows) { return rows }
+  if @changed_leaves.get(leaf.page) is some(rows) {
+    check_changed_leaf(rows, leaf)
+    return rows
+  }
+
   path = @path_to(leaf.key)
   outline.read_leaf(@pager, leaf, @key_after(path))
+}
+
+// A changed leaf agrees with its own entry, but an old copy of a branch may name its page too.
+fn check_changed_leaf(rows: [Row], entry: Child) {
+  if rows[0].key != entry.key { fail page.Damage.bad_page(entry.page) }
 }
 
 // Returns the leaves in key order from the one where `key` belongs, for as long as they're wanted.
@@ -232,7 +241,10 @@ pub fn Tree.replace_leaves(
 
 // Like `rows`, but with no copy. The caller has to store the leaf again.
 fn Tree.take_rows(edit self, path: [Turn], leaf: Child) -> List<Row> {
-  @changed_leaves.swap_remove(leaf.page) else outline.read_leaf(@pager, leaf, @key_after(path))
+  rows = @changed_leaves.swap_remove(leaf.page)
+    else return outline.read_leaf(@pager, leaf, @key_after(path))
+  check_changed_leaf(rows, leaf)
+  rows
 }
 
 // Finds the leaf where `key` belongs.
