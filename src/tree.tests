@@ -39,6 +39,18 @@ test "a tree grows levels, loses them when it's emptied, and reuses its pages" {
   expect scan() == model.scan() and io.read("tree").size == size
 }
 
+test "a batch that uses the tree as a short queue leaves a small file" {
+  create("tree", 256)
+  var opened = open("tree", :write), budget = Budget(none)
+  for id in 0..1000 {
+    opened.put(Row { key: key_of(id), value: List.filled(30, u8('v')) })
+    if id >= 10 { opened.delete(key_of(id - 10)) }
+  }
+
+  opened.commit(edit budget)
+  expect io.read("tree").size <= 10 * 256
+}
+
 test "a row can take a quarter of a page" {
   create("tree", 256)
   var opened = open("tree", :write)
