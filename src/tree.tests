@@ -51,6 +51,29 @@ test "a batch that uses the tree as a short queue leaves a small file" {
   expect io.read("tree").size <= 10 * 256
 }
 
+// Puts and deletes rows in turns, so that the tree grows and shrinks. Returns the file's size.
+fn size_after_churn(path: Path, seed: u32, commits_each: Bool) -> Size {
+  create(path, 256)
+  var rng = random.new(seed), opened = open(path, :write), budget = Budget(none)
+  ids = 1 + rng.below(80)
+  for turn in 0..8 {
+    for id in rng.below(1 + ids / 4)..ids - rng.below(1 + ids / 4) {
+      row = Row { key: key_of(id), value: List.filled(rng.below(40), u8('v')) }
+      if turn % 2 == 0 { opened.put(row) } else { opened.delete(row.key) }
+      if commits_each { opened.commit(edit budget) }
+    }
+  }
+
+  opened.commit(edit budget)
+  io.read(path).size
+}
+
+// The one page more is the first root, which undoing the batch would need.
+test "a batch of new rows needs no more pages than its edits do one at a time" (seed: u32) {
+  expect size_after_churn("batch", seed, commits_each: false)
+    <= size_after_churn("singly", seed, commits_each: true) + 256
+}
+
 test "a row can take a quarter of a page" {
   create("tree", 256)
   var opened = open("tree", :write)
