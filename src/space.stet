@@ -3,7 +3,8 @@ import ./outline { Outline }
 import ./page { PageNumber }
 import ./page_set { PageSet }
 
-// A page that's released isn't free until the commit, since undoing that would need it again.
+// If the last commit left a page in use, releasing it doesn't make it free until the next commit,
+// since undoing that one would need it again.
 pub type Space {
   pub readonly page_count: Size,
   pub readonly free: PageSet,
@@ -44,7 +45,9 @@ pub fn Space.claim_page(edit self, number: PageNumber) -> Bool {
   true
 }
 
-pub fn Space.release(edit self, number: PageNumber) { @released.push(number) }
+pub fn Space.release(edit self, number: PageNumber) {
+  if @taken.swap_remove(number) { @free.add(number) } else { @released.push(number) }
+}
 
 pub fn Space.note_commit(edit self) {
   for number in @released { @free.add(number) }
