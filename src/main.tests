@@ -318,3 +318,21 @@ test "edits and scans get their turn while two runs are under way" with scenario
     })
   })
 }
+
+// Holds the lock as a run does through one step, and expects an edit to get its turn in the default
+// pause after it.
+fn expect_turn_after(step: Duration) {
+  with_tree(3, () => {
+    var opened = tree.open("t", :write)
+    put = start_command("put t new row")
+    wait(step)
+    expect opened.give_way(() => wait(2ms))
+
+    _ = take opened
+    expect put.wait_for_exit(1s) == 0 and output_of("get t new") == "row\n"
+  })
+}
+
+test "an edit gets its turn after a step that takes ten seconds" with scenarios {
+  expect_turn_after(each(100ms, 10s))
+}
