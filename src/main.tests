@@ -336,3 +336,9 @@ fn expect_turn_after(step: Duration) {
 test "an edit gets its turn after a step that takes ten seconds" with scenarios {
   expect_turn_after(each(100ms, 10s))
 }
+
+type StepMilliseconds = Int where 1 <= it <= 20_000
+
+test "an edit gets its turn however long it has waited" (step: StepMilliseconds) with scenarios {
+  expect_turn_after(Duration.from_ms(step))
+}
