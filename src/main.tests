@@ -342,3 +342,16 @@ type StepMilliseconds = Int where 1 <= it <= 20_000
 test "an edit gets its turn however long it has waited" (step: StepMilliseconds) with scenarios {
   expect_turn_after(Duration.from_ms(step))
 }
+
+test "a command that has waited for ten seconds says why, once" with scenarios {
+  with_tree(3, () => {
+    opened = tree.open("t", :write)
+    put = start_command("put t new row")
+    wait(9s)
+    expect put.stderr() == ""
+
+    wait(1m)
+    _ = take opened
+    expect put.wait_for_exit(1s) == 0 and put.stderr() == "waiting for the lock on t\n"
+  })
+}

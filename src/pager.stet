@@ -45,8 +45,24 @@ pub fn open(path: Path, access: Access) -> Pager {
   Pager { file, access, header, unfinished }
 }
 
+const short_wait = 500ms
+
+// One long wait would try the lock too seldom after its first second, and miss a run's pauses.
+fn wait_for_lock(file: io.File, access: Access) {
+  var waited = 0s
+  loop {
+    file.lock(wait: short_wait, shared: access == :read) catch io.Error { reason: :busy, .. } {
+      waited += short_wait
+      if waited == 10s { Log.line("waiting for the lock on {file.name}") }
+      continue
+    }
+
+    return
+  }
+}
+
 fn lock_and_load(file: io.File, access: Access) -> (Header, Map<PageNumber, List<u8>>) {
-  file.lock(shared: access == :read)
+  wait_for_lock(file, access)
   unfinished = Map.of(journal.read(file), saved => (saved.number, saved.image))
   header = if unfinished.get(0) is some(image) {
     page.decode_header(image)
