@@ -1,3 +1,4 @@
+import clock
 import random
 import system { FakeDisk }
 import ./pager
@@ -563,4 +564,47 @@ test "a run never makes an old copy of a page pass for a good one" (seed: u32, s
   was_reported = is_reported_damaged()
   _ = settings.start(none).finish(() => {}) catch page.Damage(_) { expect was_reported }
   expect is_reported_damaged() == was_reported
+}
+
+fn disk_accesses() -> Int { Disk.read_at.calls.size + Disk.write_at.calls.size }
+
+// Each read or write takes a millisecond, and nothing else takes any time.
+type DiskClock {}
+
+DiskClock is Clock {
+  forward now, monotonic_micros
+
+  fn monotonic(self) -> MonotonicTime { clock.any_tick(disk_accesses()) }
+}
+
+// Sweeps a tree of this many scattered leaves, and returns the reads and writes that the run made
+// between each pause and the next.
+fn work_in_turns(leaves: Size, spare: SmallSpare, has_edits: Bool) -> List<Int> {
+  var pages = List.filled_by(leaves, at => at + 1), rng = random.new(1)
+  rng.shuffle(edit pages)
+  model = samples.laid_out(pages.map(first_page => Block { first_page, rows: [6] }))
+  rows = model.scan()
+
+  var turns = List<Int>(), started = disk_accesses()
+  with Clock = DiskClock {} {
+    _ = Settings { spare }.start(none).finish(() => {
+      turns.push(disk_accesses() - started)
+      if has_edits {
+        var opened = tree.open("tree", :write), unlimited = Budget(none)
+        opened.put(rows[rng.below(rows.size)])
+        opened.commit(edit unlimited)
+      }
+
+      started = disk_accesses()
+    })
+  }
+
+  turns.push(disk_accesses() - started)
+  expect survey.jumps(layout()) == 0 and scan() == rows
+  turns
+}
+
+test "edits in every pause don't make a run on a large tree many times as long" {
+  expect work_in_turns(1200, 4, has_edits: true).sum()
+    <= 3 * work_in_turns(1200, 4, has_edits: false).sum()
 }
