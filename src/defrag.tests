@@ -608,3 +608,16 @@ test "edits in every pause don't make a run on a large tree many times as long" 
   expect work_in_turns(1200, 4, has_edits: true).sum()
     <= 3 * work_in_turns(1200, 4, has_edits: false).sum()
 }
+
+type LeafCount = Int where 100 <= it <= 900
+
+// A run alone has to read the whole tree in its first turn, so that's the measure of a long one.
+test "among edits, a run's work and each wait for it stay in proportion" (
+  leaves: LeafCount,
+  spare: SmallSpare,
+) {
+  alone = work_in_turns(leaves, spare, has_edits: false)
+  among_edits = work_in_turns(leaves, spare, has_edits: true)
+  expect among_edits.sum() <= 3 * alone.sum()
+  expect among_edits.all(work => work <= 3 * (alone.max() else 0))
+}
