@@ -3,6 +3,7 @@
 import io
 import ./budget { Budget, OverBudget, pays_for_writes }
 import ./holes { Hole, Holes, marks_settled }
+import ./pacing { Pacing }
 import ./pack
 import ./page { Child, Key, PageNumber }
 import ./pager { Pager }
@@ -41,6 +42,7 @@ type Pass {
   resume_from: Key?,    // the leaf that comes next in an extent that an earlier run left too short
   ranges_without_room: Size = 0,
   saw_edits: Bool = false,
+  pacing: Pacing = :each_step,
 }
 
 type TooManyJumps {}
@@ -51,7 +53,7 @@ pub fn Run.new(take tree: Tree, goal: Goal, spare: Spare, limit: Size?) -> Run {
 
 pub fn Run.survey(self) -> Survey { Survey(@tree.outline(), @goal) }
 
-// Calls `pause` after each step, with the file unlocked.
+// Calls `pause` between steps, with the file unlocked.
 pub fn Run.finish<E>(edit self, pause: fn() fails E) -> Ending {
   // Every write is charged to the budget, so what's reported as spent is never too low.
   claim io.File.write_at.calls.size <= @budget.spent - old @budget.spent
@@ -188,13 +190,17 @@ fn Run.move<E>(
   while rest is some(remaining) and pass.holes.starting_at(next_page) is some(hole) {
     invariant pays_for_writes(old @budget, @budget)
 
+    pass.pacing.begin_step()
     progress = @commit_step(remaining, pass.holes, hole, pass.is_whole_tree)
     pass.holes.fill(next_page, progress.placed)
     next_page += progress.placed
     rest = progress.rest
 
-    if @tree.give_way(pause) {
-      pass.holes = Holes(@survey())
+    if pass.pacing.is_pause_due(@budget.spent) and @tree.give_way(pause) {
+      noticed = Clock.monotonic()
+      surveyed = @survey()
+      pass.holes = Holes(surveyed)
+      pass.pacing = :catching_up(noticed, @budget.spent + surveyed.outline.branches.size)
       pass.saw_edits = true
       break
     }

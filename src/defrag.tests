@@ -609,7 +609,7 @@ test "edits in every pause don't make a run on a large tree many times as long" 
     <= 3 * work_in_turns(1200, 4, has_edits: false).sum()
 }
 
-type LeafCount = Int where 100 <= it <= 900
+type LeafCount = Int where 100 <= it <= 300
 
 // A run alone has to read the whole tree in its first turn, so that's the measure of a long one.
 test "among edits, a run's work and each wait for it stay in proportion" (

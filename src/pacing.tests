@@ -1,0 +1,14 @@
+import tasks
+
+test "after catching up, a run pauses once it has used as much time or its pages" {
+  var pacing = Pacing.catching_up(Clock.monotonic(), 100)
+  _ = tasks.sleep(10s)
+  pacing.begin_step()
+
+  _ = tasks.sleep(9s)
+  pacing.begin_step()
+  expect not pacing.is_pause_due(99) and pacing.is_pause_due(100)
+
+  _ = tasks.sleep(1s)
+  expect pacing.is_pause_due(0)
+}
