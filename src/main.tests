@@ -355,3 +355,13 @@ test "a command that has waited for ten seconds says why, once" with scenarios {
     expect put.wait_for_exit(1s) == 0 and put.stderr() == "waiting for the lock on t\n"
   })
 }
+
+test "a tree of one leaf is in order, and is left alone" with scenarios {
+  with_tree(5, () => {
+    expect output_of("map t")
+      == "0 jumps in a full scan of 1 leaf, 98% full; 0 of 3 pages free\n       0  ++A\n"
+        + report.legend
+        + "every range is in order and full enough\n"
+    expect output_of("defrag t --fill 30 --range 2").ends_with(" in 0 steps; finished\n")
+  })
+}
