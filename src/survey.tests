@@ -25,6 +25,14 @@ test "a short gap is settled once it's in order and packed" {
   expect settled([1, 2, 3, -10, 11, 5, 6, 7]) == "SSS..SSS"
 }
 
+test "a tree that's ordered and full throughout is all settled, whatever its size" {
+  var pages = List.filled_by(each(0..8), at => 5 + at)
+  if edit pages.last() is some(last) { last *= each(1, -1) }
+  plain = survey_of(pages)
+  marked = Survey(Outline { ..plain.outline, bookmark: each(4..13) }, plain.goal)
+  expect not plain.is_settled.has(false) and not marked.is_settled.has(false)
+}
+
 test "a lone leaf is settled only beside one of its neighbors" {
   expect settled([1, 2, 3, -4, 7, 8, 9]) == "SSSSSSS"
   expect settled([1, 2, 3, -6, 7, 8, 9]) == "SSSSSSS"
