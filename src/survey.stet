@@ -146,11 +146,11 @@ pub fn gaps(is_settled: [Bool]) -> List<Span> {
 
 // What lies between two long extents can't get any longer, so it's settled too once it's in order
 // and packed. Its last leaf holds whatever was left over. A lone leaf that's next to neither of its
-// neighbors isn't in order with anything.
+// neighbors isn't in order with anything, unless it's the whole tree.
 fn is_tidy_gap(leaves: [Child], goal: Goal, gap: Span) -> Bool {
   if gap.end - gap.start == 1 {
     around = leaves[max(gap.start - 1, 0)..min(gap.end + 1, leaves.size)]
-    return jumps(around) < around.size - 1
+    return leaves.size == 1 or jumps(around) < around.size - 1
   }
 
   every at in gap.start + 1..gap.end {
