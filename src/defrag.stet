@@ -70,6 +70,13 @@ pub fn Run.finish<E>(edit self, pause: fn() fails E) -> Ending {
     after Tree.give_way(_, _) returned true { Run.survey returned _ }
   }
 
+  // A step only counts as part of a sweep if its pass began with nothing settled.
+  claim before Run.commit_step(_, _, _, _, is_whole_tree) {
+    if is_whole_tree {
+      last Plan.new(surveyed, _) returned _ and not surveyed.is_settled.has(true)
+    }
+  }
+
   loop {
     invariant pays_for_writes(old @budget, @budget)
 
@@ -236,6 +243,10 @@ fn Run.commit_step(
   // Nothing is committed before the limit on jumps has been checked.
   claim before Tree.commit(_, _) {
     (is_whole_tree and old @budget.limit is none) or last Added.is_allowed(_) returned true
+  }
+
+  claim if succeeds and not (is_whole_tree and old @budget.limit is none) {
+    @added.jumps <= @added.leaves.abs() + 5
   }
 
   claim if succeeds { @added == (old @added).plus(result.added) }
