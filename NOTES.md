@@ -11,7 +11,15 @@
 - **Does an old copy of a page count as damage?** A disk that loses a write leaves one, with a good
   checksum. It's reported if it doesn't fit its place in the tree, but a leaf that has the same first
   key and sizes, and doesn't overlap the next, passes for good. So does a branch whose entries still
-  fit. To catch those, parents would have to keep their children's checksums, in a new file format.
+  fit, as they often do after a step, since the pages that it frees keep their rows. Then `scan` can
+  show old values or leave rows out while `check` says ok. `get` and edits check only the pages on
+  their way, so they miss more. To catch all those, parents would have to keep their children's
+  checksums, in a new file format.
+- **Should a journal with a wrong checksum stop every command?** It counts as one that was never
+  finished, and is ignored, since a power cut leaves those. But if a commit is killed, and its whole
+  journal is then damaged or cut short before the next commit, the pages that it had written stay. Half
+  of a batch can then pass for good, against rules 4 and 7. Refusing such files would make ordinary
+  power cuts need repair, unless each commit also marked the header first, with one more sync.
 
 ## Rules that must always hold
 1. A scan returns the same rows in the same order after every step of a run, and after a kill or a
@@ -30,7 +38,7 @@
 ## Other rules
 - `--range` is the least length of an ordered range. A shorter stretch may be moved with its
   scattered neighbors, or moved out of another range's way, unless it's all that lies between two
-  settled ranges or the tree's ends.
+  settled ranges or the tree's ends. A lone leaf there is moved if it's beside neither neighbor.
 - The budget counts every page that the run writes: leaves, branches, the header, the journal, and
   undoing a commit that an earlier kill left half done.
 - A run doesn't shrink the file. Pages that it frees are reused by later edits.
@@ -49,9 +57,9 @@
 - While a commit is under way, or after it's killed, its journal makes the file longer. Readers see
   past it, and the next commit removes it. If that's too much for a run's budget, the run stops and
   says how many pages it needs.
-- Commands wait for the file's lock with no time limit. A scan holds it until all its output is
-  taken, so feed edits from a scan to `apply`, which reads its input first, and not to `put`.
+- Commands wait for the file's lock with no time limit, and say so after ten seconds. A scan holds it
+  until all its output is taken, so feed edits from a scan to `apply`, which reads its input first,
+  and not to `put`.
 - A key can't hold a tab or a newline, and a value can't hold a newline. Either may be empty.
 - Deleting a row that isn't there succeeds, and `apply` skips empty lines.
-- A journal whose checksum is wrong counts as one that was never finished, and is ignored.
 - An edit that fails with a disk error may still have happened.

@@ -118,7 +118,7 @@ fn in_long_extent(leaves: [Child], goal: Goal) -> List<Bool> {
 
 // Finds the short extent that ends at the bookmark. It's kept and continued, since runs that can't
 // afford a whole range would otherwise undo each other's work forever. Edits may have left the
-// bookmark on any page, which does no harm.
+// bookmark on any page, which at worst pins a few leaves that needn't have been.
 fn started_extent(outline: Outline, goal: Goal, is_settled: [Bool]) -> Span? {
   leaves = outline.leaves
   last = try leaves.find_where(leaf => leaf.page == outline.bookmark)
