@@ -2,7 +2,8 @@
 //
 // A commit appends a journal, overwrites the pages, and then cuts the journal off, with a sync
 // after each. The cut is the moment at which it takes effect. While a journal is there, readers see
-// its pages in place of the file's, and the next commit begins by writing them back.
+// its pages in place of the file's, and the next commit begins by writing them back. A commit that
+// leaves fewer pages cuts the rest off afterward, since undoing it would need them.
 import io
 import ./budget { Budget, pays_for_writes }
 import ./journal { PageImage }
@@ -25,6 +26,8 @@ data Commit {
   journal: List<PageImage>,
   pages: List<PageImage>,
 }
+
+fn Commit.journal_start(self) -> Size { max(@old_size, @new_size) }
 
 fn Commit.write_count(self) -> Size { @undo.size + @journal.size + @pages.size }
 
@@ -108,11 +111,11 @@ pub fn Pager.commit(
   were_free: Set<PageNumber>,
   edit budget: Budget,
 ) {
-  require changed.page_size == @header.page_size, changed.page_count >= @header.page_count > 0
+  require changed.page_size == @header.page_size, changed.page_count > 0, @header.page_count > 0
   require every written in pages { written.number < changed.page_count }
 
   // The journal has the old contents of every page that's written and wasn't free, and lies past
-  // all of the pages.
+  // all of the pages, including those that are about to be cut off.
   claim before write_commit(_, page_size, commit) {
     last Pager.pages_to_save(_, overwritten, free) returned saved
       and overwritten == commit.pages
@@ -121,7 +124,7 @@ pub fn Pager.commit(
         commit.journal,
         journal.journal_bytes(page_size, saved),
         page_size,
-        changed.page_count,
+        max(old @header.page_count, changed.page_count),
       )
   }
 
@@ -149,11 +152,12 @@ pub fn Pager.commit(
   pages.sort_by(written => written.number)
 
   saved = @pages_to_save(pages, were_free)
+  journal_page = max(@header.page_count, header.page_count)
   commit = Commit {
     old_size: @header.page_count * page_size,
     new_size: header.page_count * page_size,
     undo: @unfinished.map((number, image) => PageImage { number, image }),
-    journal: as_pages(journal.encode(page_size, saved), page_size, header.page_count),
+    journal: as_pages(journal.encode(page_size, saved), page_size, journal_page),
     pages,
   }
 
@@ -161,6 +165,18 @@ pub fn Pager.commit(
   write_commit(@file, page_size, commit)
   @header = header
   @unfinished = Map()
+}
+
+// A kill can leave pages that a commit had yet to cut off, or part of a journal. This cuts those
+// off, and writes nothing. So it leaves a whole journal, which only writes could undo.
+pub fn Pager.cut_leftovers(self) {
+  claim io.File.write_at never called
+
+  size = @header.page_count * @header.page_size
+  if not @unfinished.is_empty() or @file.size() == size { return }
+
+  nothing = Commit { old_size: size, new_size: size, undo: [], journal: [], pages: [] }
+  write_commit(@file, @header.page_size, nothing)
 }
 
 // Returns what's in the pages that are about to be overwritten.
@@ -218,10 +234,18 @@ fn write_commit(file: io.File, page_size: PageSize, commit: Commit) {
 
   // A journal is only cut off once the new pages, or the old ones again, are on the disk.
   claim before io.File.resize(_, size) {
-    (size == commit.new_size and was_last_synced(commit.pages))
+    ((size == commit.journal_start() or size == commit.new_size) and was_last_synced(commit.pages))
       or (size == commit.old_size
         and was_last_synced(commit.undo)
         and write_and_sync.calls.size == 1)
+  }
+
+  // No page is cut off until the journal's own cut is on the disk, so that nothing can be undone.
+  claim before io.File.resize(_, size) {
+    if size < commit.old_size {
+      io.File.resize(size: commit.old_size) returned _
+        and after io.File.resize(_, _) returned _ { io.File.sync returned _ }
+    }
   }
 
   // A journal that was left behind is synced before it's undone, and cut off before the next.
@@ -253,8 +277,13 @@ fn write_commit(file: io.File, page_size: PageSize, commit: Commit) {
 
   write_and_sync(file, page_size, commit.journal)
   write_and_sync(file, page_size, commit.pages)
-  file.resize(commit.new_size)
+  file.resize(commit.journal_start())
   file.sync()
+
+  if commit.new_size < commit.old_size {
+    file.resize(commit.new_size)
+    file.sync()
+  }
 }
 
 spec fn is_write_of(pages: [PageImage], page_size: Int, at: Int, bytes: [u8]) -> Bool {

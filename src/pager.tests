@@ -96,6 +96,51 @@ test "a commit's pages are read back after it, and not those of the journal that
   expect pager.read(1) == filled(1, 3).image and pager.read(2) == filled(2, 1).image
 }
 
+// Overwrites the first page, and cuts off the last.
+fn shorten(edit budget: Budget) {
+  var pager = open("tree", :write)
+  pager.commit(Header { ..pager.header, page_count: 2 }, [filled(1, 2)], Set(), edit budget)
+}
+
+test "a commit can cut pages off, and isn't charged for them" {
+  create_sample()
+  var budget = Budget(5)
+  shorten(edit budget)
+  expect contents() == pages_of(1, 2) and budget.spent == 5
+  expect io.read("tree").size == 2 * 256
+}
+
+// The next commit's journal goes where the cut page was, and the first cut may not be synced yet.
+test "a page that's cut off is still there if its commit is undone, whatever came next" {
+  create_sample()
+  var budget = Budget(none)
+  Disk.failing_changes = [each(0..12)]
+  shorten(edit budget) catch _ {}
+  Disk.failing_changes = []
+
+  count = contents().size
+  Disk.power_loss_after = each(0..8)
+  overwrite(3, edit budget) catch _ {}
+  Disk.restart(each(0..3))
+  expect [pages_of(2, 1), pages_of(1, 2), pages_of(count + 1, 3)].has(contents())
+}
+
+test "whatever a power cut leaves past the last page can be cut off, but for a whole journal" {
+  create_sample()
+  var budget = Budget(none)
+  Disk.power_loss_after = each(0..12)
+  shorten(edit budget) catch _ {}
+  Disk.restart(each(0..3))
+
+  (before, found, writes) = (io.read("tree"), contents(), Disk.write_at.calls.size)
+  expect found == pages_of(2, 1) or found == pages_of(1, 2)
+  has_journal = not journal.read(io.open("tree")).is_empty()
+
+  open("tree", :write).cut_leftovers()
+  expect contents() == found and Disk.write_at.calls.size == writes
+  expect io.read("tree") == if has_journal { before } else { before[..(found.size + 1) * 256] }
+}
+
 test "relocking says whether anyone else has committed" {
   create_sample()
   var pager = open("tree", :write), budget = Budget(none)
