@@ -187,25 +187,36 @@ fn Tree.key_after(self, path: [Turn]) -> page.Key? {
 // Moves the node in `from` to a page that the caller has taken, or whose leaf it's about to
 // replace. Its old page is then the caller's.
 pub fn Tree.move_page(edit self, take node: page.Node, from: PageNumber, to: PageNumber) {
-  path = @path_to(match node {
-    :leaf(rows) => rows[0].key
-    :branch(branch) => branch.children[0].key
-  })
+  if from == @root and node is :branch(root) {
+    @forget(from)
+    return @store_root(to, root)
+  }
 
+  parents = @path_above(node, from)
   @forget(from)
   entries = match take node {
     :leaf(rows) => @store_rows(to, rows)
     :branch(branch) => @store_branch(to, branch)
   }
 
-  if from == @root {
-    @root = to
-    return
+  @replace_child(parents, entries)
+}
+
+// Finds the entry for the node in this page. An old copy of some other node has none.
+fn Tree.path_above(edit self, node: page.Node, number: PageNumber) -> List<Turn> {
+  var path = @path_to(match node {
+    :leaf(rows) => rows[0].key
+    :branch(branch) => branch.children.first()?.key else fail page.Damage.bad_page(number)
+  })
+
+  if node is :branch(_) {
+    path.truncate(
+      path.find_where(turn => turn.page == number) else fail page.Damage.bad_page(number)
+    )
   }
 
-  parents = path[..path.find_where(turn => turn.page == from) else path.size]
-  if @child_at(parents)?.page != from { fail page.Damage.bad_page(from) }
-  @replace_child(parents, entries)
+  if @child_at(path)?.page != number { fail page.Damage.bad_page(number) }
+  path
 }
 
 pub fn Tree.node(edit self, number: PageNumber) -> page.Node {

@@ -130,3 +130,24 @@ test "an entry that names any other page is reported, whatever a batch has read 
 
   panic("every row was put")
 }
+
+test "the root of an empty tree can be moved" {
+  create("tree", 256)
+  var opened = open("tree", :write), budget = Budget(none)
+  to = opened.allocate()
+  opened.move_page(opened.node(1), 1, to)
+  opened.commit(edit budget)
+  expect opened.outline() == Outline { page_count: 3, branches: [2] }
+}
+
+// A lost write can leave a branch in a leaf's page, and its first key may well lead to that leaf.
+test "an old branch in a leaf's page is reported, and isn't moved" {
+  _ = samples.laid_out([Block { first_page: 1, rows: [3, 3] }])
+  var opened = open("tree", :write)
+  children = opened.outline().leaves[..each(0, 2)]
+  stale = page.encode_branch(1, 256, Branch { level: 1, children })
+  io.open_to_write("tree").write_at(256, stale)
+
+  to = opened.allocate()
+  expect opened.move_page(opened.node(1), 1, to) fails Damage.bad_page(1)
+}
