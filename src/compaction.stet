@@ -1,0 +1,81 @@
+// Works out which pages a shrink moves, and where to.
+//
+// A branch, or a leaf that's in order with neither neighbor, can fill any free page. Leaves that
+// follow one another have to stay so, and may fit in no hole. So they *slide*: everything from some
+// free page up to the last leaf moves down, in the file's order, until no free page is left
+// between.
+import ./outline { Outline }
+import ./page { PageNumber }
+import ./survey { is_jump }
+
+pub data Move { from: PageNumber, to: PageNumber }
+
+pub type Content = free | header | branch | lone_leaf | ordered_leaf
+
+// What's in each page of the file, and how many pages it should end up with.
+pub data Layout { pages: List<Content>, end: Size }
+
+pub fn Layout.new(outline: Outline, keep: Size) -> Layout {
+  leaves = outline.leaves
+  var pages = List.filled(outline.page_count, Content.free)
+  pages[0] = :header
+  for number in outline.branches { pages[number] = :branch }
+  for at, leaf in leaves {
+    follows = at > 0 and not is_jump(leaves, at)
+    is_followed = at + 1 < leaves.size and not is_jump(leaves, at + 1)
+    pages[leaf.page] = if follows or is_followed { :ordered_leaf } else { :lone_leaf }
+  }
+
+  Layout { pages, end: min(1 + outline.branches.size + leaves.size + keep, pages.size) }
+}
+
+// Returns true if the file can be cut shorter as it is.
+pub fn Layout.has_free_tail(self) -> Bool { @end < @pages.size and @pages.last() == :free }
+
+// Moves the file's last pages to its first free ones, until it meets a leaf that has to slide.
+pub fn Layout.fill_holes(self) -> List<Move> {
+  var moves = List<Move>(), to = 0
+  for from in reverse @end..@pages.size {
+    if @pages[from] == :ordered_leaf { break }
+    if @pages[from] == :free { continue }
+
+    while @pages[to] != :free { to += 1 }
+    moves.push(Move { from, to })
+    to += 1
+  }
+
+  moves
+}
+
+// The page of the file's last leaf, if that lies past the new end.
+fn Layout.last_leaf_to_move(self) -> PageNumber? {
+  last = try @pages.find_last_where(content => content is :lone_leaf | :ordered_leaf)
+  if last >= @end { last } else { none }
+}
+
+// Finds the last hole from which a slide brings every leaf inside the new end.
+pub fn Layout.slide_start(self) -> PageNumber? {
+  last = try @last_leaf_to_move()
+  var start = last, free_pages = 0
+  while last - free_pages >= @end or @pages[start - 1] == :free {
+    start -= 1
+    free_pages += Int(@pages[start] == :free)
+  }
+
+  start
+}
+
+// Closes up the free pages from `start` on. It moves nothing if no leaf lies past the new end.
+pub fn Layout.slide(self, start: PageNumber) -> List<Move> {
+  last = @last_leaf_to_move() else return []
+  var moves = List<Move>(), distance = 0
+  for from in start..last + 1 {
+    if @pages[from] == :free {
+      distance += 1
+    } else if distance > 0 {
+      moves.push(Move { from, to: from - distance })
+    }
+  }
+
+  moves
+}
