@@ -2,7 +2,7 @@
 // branch or free. Numbers are little-endian.
 //
 //     any page   checksum:4 body padding
-//     header     magic:8 page_size:4 page_count:4 root:4 bookmark:4 generation:8
+//     header     magic:8 page_size:4 page_count:4 root:4 bookmark:4 generation:8 gap:4
 //     leaf       0:1 count:2 (key_size:2 key value_size:2 value)...
 //     branch     level:1 count:2 (key_size:2 key page:4 used:2 first_row:2)...
 part page_proofs
@@ -45,6 +45,7 @@ pub data Header {
   root: PageNumber,
   bookmark: PageNumber? = none,  // the last leaf that was placed in a range that's unfinished
   generation: u64 = 0,           // changes with every commit
+  gap: PageNumber? = none,       // where a shrink that stopped partway through a slide was to go on
 }
 
 pub type Damage = not_a_tree | bad_page(PageNumber) | bad_journal
@@ -296,6 +297,7 @@ pub fn Header.encode(self) -> List<u8> {
   image.put_le32(u32(@root))
   image.put_le32(u32(@bookmark else 0))
   image.put_le64(@generation)
+  image.put_le32(u32(@gap else 0))
   seal(0, @page_size, image)
 }
 
@@ -313,6 +315,7 @@ fn read_header(page_size: PageSize, fields: [u8]) -> Header {
   claim every header: Header {
     if header.page_size == page_size
         and header.bookmark != 0
+        and header.gap != 0
         and header_fits(header)
         and fields.starts_with(header_fields(header)) {
       succeeds and result == header
@@ -322,9 +325,14 @@ fn read_header(page_size: PageSize, fields: [u8]) -> Header {
   var input = cursor.new(fields)
   page_count = input.le32()
   root = input.le32()
-  marked = input.le32()
-  bookmark: PageNumber? = if marked == 0 { none } else { marked }
-  Header { page_size, page_count, root, bookmark, generation: input.le64() }
+  bookmark = page_or_none(input.le32())
+  generation = input.le64()
+  Header { page_size, page_count, root, bookmark, generation, gap: page_or_none(input.le32()) }
+}
+
+// Files from before there was a `gap` have padding there, which is zeros too.
+fn page_or_none(stored: u32) -> PageNumber? {
+  if stored == 0 { none } else { stored }
 }
 
 pub fn decode_header(image: [u8]) -> Header {

@@ -15,6 +15,7 @@ pub type Tree {
   pager: Pager,
   root: PageNumber,
   pub bookmark: PageNumber?,                  // kept in the header for the defragmenter
+  pub gap: PageNumber?,                       // likewise, for shrinks
   branches: Map<PageNumber, Branch> = Map(),  // every branch that has been read or changed
   changed_branches: Set<PageNumber> = Set(),
   changed_leaves: Map<PageNumber, List<Row>> = Map(),
@@ -41,7 +42,8 @@ pub fn create(path: Path, page_size: PageSize) {
 
 pub fn open(path: Path, access: Access) -> Tree {
   opened = pager.open(path, access)
-  Tree { root: opened.header.root, bookmark: opened.header.bookmark, pager: opened }
+  header = opened.header
+  Tree { root: header.root, bookmark: header.bookmark, gap: header.gap, pager: opened }
 }
 
 pub fn Tree.page_size(self) -> PageSize { @pager.header.page_size }
@@ -97,7 +99,7 @@ pub fn Tree.commit(edit self, edit budget: Budget) {
     pages.push(PageImage { number, image })
   }
 
-  header = page.Header { ..@pager.header, page_count, root: @root, bookmark: @bookmark }
+  header = page.Header { ..@pager.header, page_count, root: @root, bookmark: @bookmark, gap: @gap }
 
   // allow(slow-guard): It's one comparison for each page that's written.
   @pager.commit(header, pages, @space?.taken else Set(), edit budget)
@@ -115,6 +117,7 @@ pub fn Tree.would_write(self, is_wanted: fn(PageNumber) -> Bool) -> Bool {
 pub fn Tree.discard(edit self) {
   @root = @pager.header.root
   @bookmark = @pager.header.bookmark
+  @gap = @pager.header.gap
   @branches.clear()
   @changed_branches.clear()
   @changed_leaves.clear()
