@@ -54,3 +54,15 @@ pub fn Space.note_commit(edit self) {
   @released.clear()
   @taken.clear()
 }
+
+// Cuts unused pages off the end, down to `least` pages at the lowest, and returns how many. A
+// commit cuts last of all, so released pages can go too. Nothing may be taken before it.
+pub fn Space.cut_toward(edit self, least: Size) -> Size {
+  released = Set.of(@released)
+  var end = @page_count
+  while end > least and (@free.has(end - 1) or released.has(end - 1)) { end -= 1 }
+
+  for number in end..@page_count { _ = @free.remove(number) }
+  @released.retain(number => number < end)
+  replace(edit @page_count, end) - end
+}

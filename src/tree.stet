@@ -108,6 +108,8 @@ pub fn Tree.commit(edit self, edit budget: Budget) {
   if edit @space is some(space) { space.note_commit() }
 }
 
+pub fn Tree.cut_leftovers(self) { @pager.cut_leftovers() }
+
 // Says whether the next commit would write to any such page, besides the header.
 pub fn Tree.would_write(self, is_wanted: fn(PageNumber) -> Bool) -> Bool {
   @changed_leaves.any((number, _) => is_wanted(number)) or @changed_branches.any(is_wanted)

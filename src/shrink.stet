@@ -1,0 +1,122 @@
+// A shrink. It moves pages toward the front of the file, one committed step at a time, and each
+// step cuts off the free pages that are then at the end.
+import ./budget { Budget, OverBudget, pays_for_writes }
+import ./compaction { Layout, Move }
+import ./defrag { Ending, Spare }
+import ./outline { Outline }
+import ./page { PageNumber }
+import ./tree { Tree }
+
+pub type Shrink {
+  tree: Tree,
+  keep: Size,
+  spare: Spare,
+  pub readonly budget: Budget,
+  pub readonly steps: Size = 0,
+  pub readonly pages_cut: Size = 0,
+  step_size: Size,  // `spare`, unless a step has just been refused
+}
+
+// One way through the file: the rest of a slide that's under way, then the pages that can fill
+// holes, and then a slide for the leaves that are still past the new end.
+type Pass {
+  gap: PageNumber?,  // during a slide, the page that it fills next
+}
+
+pub fn Shrink.new(take tree: Tree, keep: Size, spare: Spare, limit: Size?) -> Shrink {
+  Shrink { tree, keep, spare, budget: Budget(limit), step_size: spare }
+}
+
+pub fn Shrink.outline(self) -> Outline { @tree.outline() }
+
+// Calls `pause` between steps, with the file unlocked.
+pub fn Shrink.finish<E>(edit self, pause: fn() fails E) -> Ending {
+  @make_pass(pause) catch OverBudget(refusal) { return :over_budget(refusal.needed) }
+  @tree.cut_leftovers()
+  :finished
+}
+
+fn Shrink.make_pass<E>(edit self, pause: fn() fails E) {
+  var pass = Pass { gap: @tree.gap }
+  loop {
+    layout = Layout(@outline(), @keep)
+    moves = pass.next_moves(layout)
+    if moves.is_empty() and not layout.has_free_tail() { return }
+    @move(edit pass, moves, layout.end, pause)
+  }
+}
+
+// A slide that's under way comes first. It has split a range in two, which filling its gap would
+// keep apart, and starting over for each page that's freed behind it might never reach the end.
+fn Pass.next_moves(edit self, layout: Layout) -> List<Move> {
+  if @gap is some(gap) {
+    rest = layout.slide(gap)
+    if not rest.is_empty() { return rest }
+    @gap = none
+  }
+
+  fills = layout.fill_holes()
+  if not fills.is_empty() { return fills }
+
+  start = layout.slide_start() else return []
+  @gap = start
+  layout.slide(start)
+}
+
+// Makes steps until the moves are done, or someone else changes the tree. With no moves, its one
+// step only cuts.
+fn Shrink.move<E>(edit self, edit pass: Pass, moves: [Move], end: Size, pause: fn() fails E) {
+  var rest = moves
+  loop {
+    rest = rest[@commit_step(rest, end, is_slide: pass.gap is not none)..]
+    pass.gap = @tree.gap
+    if @tree.give_way(pause) or rest.is_empty() { return }
+  }
+}
+
+// Makes the first few moves, and returns how many. A step's writes are only known once it has been
+// worked out, so one that has too many is tried again at half the size.
+fn Shrink.commit_step(edit self, moves: [Move], end: Size, is_slide: Bool) -> Size {
+  loop {
+    count = min(@step_size, moves.size)
+    relocate(edit @tree, moves[..count])
+    cut = @tree.edit_space((edit space) => space.cut_toward(end))
+    @tree.gap = if is_slide { moves.get(count)?.to } else { none }
+
+    @tree.commit(edit @budget) catch OverBudget(refusal) {
+      @tree.discard()
+      if count <= 1 { fail refusal }
+      @step_size = count / 2
+      continue
+    }
+
+    @steps += 1
+    @pages_cut += cut
+    @step_size = min(2 * @step_size, @spare)
+    return count
+  }
+}
+
+// Each page goes to a free one, or to one that an earlier move has left.
+fn relocate(edit tree: Tree, moves: [Move]) {
+  // A bookmark that edits have left on a free page mustn't come to mark the leaf that's put there.
+  if tree.bookmark is some(marked) and tree.edit_space((edit space) => space.free.has(marked)) {
+    tree.bookmark = none
+  }
+
+  var vacated = Set<PageNumber>()
+  for move in moves {
+    if not vacated.has(move.to) and not tree.edit_space((edit space) => space.claim_page(move.to)) {
+      panic("a shrink writes over no page that's in use")
+    }
+
+    tree.move_page(tree.node(move.from), move.from, move.to)
+    _ = vacated.swap_remove(move.to)
+    vacated.add(move.from)
+
+    // The bookmark is all that keeps a short extent settled, so it goes with its leaf.
+    if tree.bookmark == move.from { tree.bookmark = move.to }
+  }
+
+  for number in vacated { tree.edit_space((edit space) => space.release(number)) }
+}

@@ -1,0 +1,180 @@
+import random
+import system { FakeDisk }
+import ./defrag { Run }
+import ./page { Child, Row }
+import ./samples { Block, Model, scan }
+import ./survey { Goal, Survey }
+import ./tree
+
+with Fs, Disk, FileInfo, FileControl = FakeDisk.new()
+
+type SmallKeep = Int where 0 <= it <= 12
+type SmallSpare = Int where 1 <= it <= 6
+
+data Settings { keep: SmallKeep = 0, spare: SmallSpare = 3 }
+
+fn Settings.start(self, limit: Size?) -> Shrink {
+  Shrink(tree.open("tree", :write), @keep, @spare, limit)
+}
+
+fn outline_now() -> Outline { tree.open("tree", :read).outline() }
+
+fn free_pages(found: Outline) -> Int {
+  found.page_count - 1 - found.branches.size - found.leaves.size
+}
+
+fn is_in_use(found: Outline, number: Int) -> Bool {
+  found.branches.any(branch => branch == number) or found.leaves.any(leaf => leaf.page == number)
+}
+
+fn follows(leaves: [Child], at: Size) -> Bool { leaves[at].page == leaves[at - 1].page + 1 }
+
+fn count_jumps(found: Outline) -> Size {
+  List.filled_by(found.leaves.size, at => at > 0 and not follows(found.leaves, at)).count(it => it)
+}
+
+fn defragment(limit: Size?) {
+  _ = Run(tree.open("tree", :write), Goal(256, 90, 10, 4), 3, limit).finish(() => {})
+}
+
+// Deletes about this many rows in a row, from a random key on.
+fn purge(edit model: Model, edit rng: random.Rng, ids: Size) {
+  var opened = tree.open("tree", :write), unlimited = Budget(none)
+  first = rng.below(300)
+  for id in first..first + ids {
+    opened.delete(samples.key_of(id))
+    _ = model.rows.remove(samples.key_of(id))
+  }
+
+  opened.commit(edit unlimited)
+}
+
+// Makes a tree that's scattered, partly in order or all in order, and then has lost rows.
+fn purged_tree(edit rng: random.Rng) -> Model {
+  tree.create("tree", 256)
+  var model = Model {}
+  model.edit_randomly(edit rng, 300, 200)
+  defragment(if rng.below(2) == 0 { none } else { rng.below(200) })
+  model.edit_randomly(edit rng, 300, rng.below(20))
+  for _ in 0..rng.below(5) { purge(edit model, edit rng, rng.below(80)) }
+  model
+}
+
+fn expect_order_kept(before: Outline, after: Outline) {
+  for at in 1..before.leaves.size {
+    if follows(before.leaves, at) { expect follows(after.leaves, at) }
+  }
+
+  for range in [2, 4, 32] {
+    goal = Goal(256, 90, 10, range)
+    is_settled = Survey(after, goal).is_settled
+    for at, was_settled in Survey(before, goal).is_settled {
+      expect is_settled[at] or not was_settled
+    }
+  }
+}
+
+// Makes a shrink with no edits, and checks the ticket's rules after each step and at its end.
+fn checked_shrink(settings: Settings, limit: Size?, model: Model) -> Ending {
+  (before, rows, writes_before) = (outline_now(), model.scan(), Disk.write_at.calls.size)
+  end = min(before.page_count - free_pages(before) + settings.keep, before.page_count)
+  var last = before, moved = Set<Size>(), shrink = settings.start(limit)
+
+  ending = shrink.finish(() => {
+    now = outline_now()
+    expect scan() == rows and count_jumps(now) <= count_jumps(before) + 5
+    expect end <= now.page_count <= last.page_count
+      and Fs.files["tree"].size == now.page_count * 256
+    expect now.page_count == end or is_in_use(now, now.page_count - 1)
+
+    expect now.leaves.size == before.leaves.size
+    var in_step = 0
+    for at, leaf in now.leaves {
+      expect leaf == Child { ..before.leaves[at], page: leaf.page }
+      if leaf.page == last.leaves[at].page { continue }
+      expect limit is not none or not moved.has(at)
+      moved.add(at)
+      in_step += 1
+    }
+
+    expect in_step <= settings.spare
+    last = now
+  })
+
+  writes = Disk.write_at.calls.size - writes_before
+  expect writes == shrink.budget.spent and writes <= (limit else writes)
+  expect shrink.pages_cut == before.page_count - last.page_count
+  if free_pages(before) <= settings.keep { expect writes == 0 }
+  if before.leaves.all(leaf => leaf.page < end) { expect moved.is_empty() }
+
+  if ending is :over_budget(needed) {
+    expect limit is some(pages) and writes + needed > pages
+  } else {
+    expect ending == :finished and last.page_count == end
+    expect_order_kept(before, last)
+  }
+
+  ending
+}
+
+// A shrink that can't afford any step is followed by one with the budget that it asked for.
+fn repeat_until_finished(settings: Settings, limit: Size, model: Model) {
+  var budget = limit
+  for _ in 0..6 * outline_now().page_count {
+    bytes = copy Fs.files["tree"]
+    :over_budget(needed) = checked_shrink(settings, budget, model) else return
+    budget = if Fs.files["tree"] == bytes { needed } else { limit }
+  }
+
+  panic("the shrinks never finish")
+}
+
+test "a shrink leaves the pages to keep, and the next writes nothing" (
+  seed: u32,
+  settings: Settings,
+) {
+  var rng = random.new(seed), model = purged_tree(edit rng)
+  for _ in 0..2 { expect checked_shrink(settings, none, model) == :finished }
+}
+
+type SmallBudget = Int where 0 <= it <= 40
+
+test "shrinks with budgets end as one would, and put together what they split" (
+  seed: u32,
+  settings: Settings,
+  budget: SmallBudget,
+) {
+  var rng = random.new(seed), model = purged_tree(edit rng)
+  before = outline_now()
+  if rng.below(2) == 0 {
+    repeat_until_finished(settings, budget, model)
+  } else {
+    for _ in 0..rng.below(6) { _ = checked_shrink(settings, budget, model) }
+    _ = checked_shrink(settings, none, model)
+  }
+
+  expect_order_kept(before, outline_now())
+  expect checked_shrink(settings, 0, model) == :finished
+}
+
+// A stop can leave the first or the last leaf of a pair by itself, looking as if it could go
+// anywhere.
+test "a pair of leaves that a stop has split is put together again" {
+  model = samples.laid_out([7, 4, 10].map(first_page => Block { first_page, rows: [10, 10] }))
+  before = outline_now()
+  repeat_until_finished(Settings { keep: each(0, 1, 2, 3), spare: 1 }, 6, model)
+  expect_order_kept(before, outline_now())
+}
+
+test "the bookmark of a run goes with its leaf, and never passes to another" {
+  model = samples.laid_out([3, 6].map(first_page => Block { first_page, rows: [10, 10] }))
+  var opened = tree.open("tree", :write), unlimited = Budget(none)
+  marked = each(2, 4)
+  opened.bookmark = marked
+  opened.commit(edit unlimited)
+  _ = take opened
+
+  _ = checked_shrink(Settings { spare: each(1, 6) }, none, model)
+  after = outline_now()
+  expect after.bookmark == if marked == 4 { after.leaves[1].page } else { none }
+}
