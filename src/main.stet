@@ -10,6 +10,7 @@ import ./edits { Edit }
 import ./page
 import ./pager
 import ./report
+import ./shrink { Shrink }
 import ./survey { Goal, Survey }
 import ./tree
 
@@ -19,6 +20,7 @@ claim never uses files except [
   pager.create,
   pager.write_commit,
   io.open_to_write,
+  io.File.sync,
   io.File.lock,
   io.File.unlock,
 ]
@@ -34,6 +36,7 @@ type Command =
   | check(file: cli.File)                        // look for damage
   | map(file: cli.File, Measure)                 // show how scattered the leaves are
   | defrag(file: cli.File, Measure, Pace)        // repack the worst ranges, and put them in order
+  | shrink(file: cli.File, Pace, Keep)           // give free pages back to the disk
 
 data Create {
   page_size: page.PageSize = 4096,  // bytes in a page
@@ -51,11 +54,17 @@ data Pace {
   pause: Duration = 2ms,     // time for other commands after each step
 }
 
+data Keep {
+  keep: Size = 0,  // free pages to leave for later edits
+}
+
 Command is cli.Cli
 
 Pace is cli.Cli {
   budget as "--budget PAGES", spare as "--spare PAGES", pause as "--pause TIME"
 }
+
+Keep is cli.Cli { keep as "--keep PAGES" }
 
 Create is cli.Cli { page_size as "--page-size BYTES" }
 
@@ -101,7 +110,7 @@ fn map(path: Path, options: Measure) {
   page_size = opened.page_size()
   surveyed = Survey(opened.outline(), options.goal(page_size))
   io.with_stdout(add => {
-    add(report.summary(surveyed, page_size) + report.map(surveyed) + report.legend)
+    add(report.summary(surveyed.outline, page_size) + report.map(surveyed) + report.legend)
     add(report.worst_ranges(surveyed, page_size))
   })
 }
@@ -131,8 +140,22 @@ fn defragment(path: Path, measure: Measure, pace: Pace) {
 
 fn print_survey(title: Str, surveyed: Survey, page_size: page.PageSize) {
   io.with_stdout(
-    add => add("{title}: " + report.summary(surveyed, page_size) + report.map(surveyed))
+    add => add("{title}: " + report.summary(surveyed.outline, page_size) + report.map(surveyed))
   )
+}
+
+fn shrink_file(path: Path, pace: Pace, keep: Size) {
+  opened = tree.open(path, :write)
+  page_size = opened.page_size()
+  var maintenance = Shrink(opened, keep, pace.spare, pace.budget)
+  io.write_stdout("before: " + report.summary(maintenance.outline(), page_size))
+
+  ending = maintenance.finish(() => { _ = tasks.sleep(pace.pause) })
+  io.write_stdout("after: " + report.summary(maintenance.outline(), page_size))
+  Console.print(report.given_back(maintenance.pages_cut, page_size))
+  if pace.budget is not none {
+    Console.print(report.outcome(ending, maintenance.steps, maintenance.budget))
+  }
 }
 
 fn typed(argument: Str) -> List<u8> { system.raw_name_bytes(argument) }
@@ -149,6 +172,7 @@ fn run(command: Command) {
     :check(file) => check(file.path())
     :map(file, options) => map(file.path(), options)
     :defrag(file, measure, pace) => defragment(file.path(), measure, pace)
+    :shrink(file, pace, options) => shrink_file(file.path(), pace, options.keep)
   }
 }
 

@@ -365,3 +365,112 @@ test "a tree of one leaf is in order, and is left alone" with scenarios {
     expect output_of("defrag t --fill 30 --range 2").ends_with(" in 0 steps; finished\n")
   })
 }
+
+fn deletes(ids: [Int], width: Size = 5) -> Text {
+  ids.map(id => "delete\t{id.zero_pad(width)}\n").join("")
+}
+
+test "a shrink says what it gave back" with scenarios {
+  with_tree(0, () => {
+    ids = List.filled_by(40, at => at + 1)
+    rows = ids.map(id => "{id.zero_pad(3)}\t{id.zero_pad(48)}\n")
+    expect output_of("apply t", rows.map(row => "put\t{row}").join("") + deletes(ids[..24], 3))
+      == ""
+
+    scan_of_7 = "0 jumps in a full scan of 7 leaves, 50% full"
+    expect output_of("shrink t --keep 1") == """
+      before: {scan_of_7}; 12 of 21 pages free
+      after: {scan_of_7}; 1 of 10 pages free
+      gave back 11 pages (2,816 bytes)
+
+      """
+    expect output_of("shrink t --spare 1 --pause 0s") == """
+      before: {scan_of_7}; 1 of 10 pages free
+      after: {scan_of_7}; 0 of 9 pages free
+      gave back 1 page (256 bytes)
+
+      """
+    expect output_of("shrink t --budget 0") == """
+      before: {scan_of_7}; 0 of 9 pages free
+      after: {scan_of_7}; 0 of 9 pages free
+      gave back 0 pages (0 bytes)
+      wrote 0 pages of 0 allowed in 0 steps; finished
+
+      """
+    expect output_of("scan t") == rows[24..].join("")
+
+    expect output_of("apply t", deletes(ids[24..], 3)) == ""
+    expect output_of("shrink t") == """
+      before: 0 jumps in a full scan of 0 leaves, 0% full; 7 of 9 pages free
+      after: 0 jumps in a full scan of 0 leaves, 0% full; 0 of 2 pages free
+      gave back 7 pages (1,792 bytes)
+
+      """
+    expect read_file_bytes("t")?.size == 2 * 256
+  })
+}
+
+// Runs a scene in which `tree` has ordered leaves in pages 4 to 9, a lone one in 11, and its root
+// in 12.
+fn with_free_pages(scene: fn()) {
+  scenarios.run(main, autostart: false, () => {
+    _ = samples.laid_out([
+      Block { first_page: 4, rows: List.filled(6, 3) },
+      Block { first_page: 11, rows: [3] },
+    ])
+
+    scene()
+  })
+}
+
+test "a shrink that can't afford a step, or is asked wrongly, changes nothing" with scenarios {
+  with_free_pages(() => {
+    bytes = read_file_bytes("tree")
+    expect output_of("shrink tree --budget 3").ends_with("""
+      gave back 0 pages (0 bytes)
+      wrote 0 pages of 3 allowed in 0 steps; stopped, as the next step would write 4
+
+      """)
+    for option in ["--keep -1", "--spare 0", "--fill 90"] {
+      expect run_command("shrink tree {option}").exit_code == 2
+    }
+
+    expect run_command("shrink u") == refusal(3, "\"u\": no such file or folder")
+    expect read_file_bytes("tree") == bytes
+  })
+}
+
+test "a shrink reports a damaged page that it has to move, and leaves it damaged" with scenarios {
+  with_free_pages(() => {
+    var bytes = read_file_bytes("tree") else panic("the tree was written")
+    number = each(4, 9, 11, 12)
+    bytes[number * 256 + 20] ^= 1
+    write_file("tree", bytes)
+    for command in ["shrink tree --spare {each(1, 16)}", "check tree"] {
+      result = run_command(command)
+      expect result.exit_code == 3 and result.stderr == "leaforder: page {number} is damaged\n"
+    }
+  })
+}
+
+test "whatever fails in a shrink, the rows are the same, and the next one finishes" with scenarios {
+  with_free_pages(() => {
+    rows = output_of("scan tree")
+    budget = each("", "--budget 20")
+    simulate(() => { _ = run_command("shrink tree --spare 3 {budget}") })
+    expect output_of("scan tree") == rows
+
+    expect output_of("shrink tree")
+      .contains("after: 1 jump in a full scan of 7 leaves, 28% full; 0 of 9")
+    expect read_file_bytes("tree")?.size == 9 * 256
+    expect output_of("put tree new row") == ""
+    main_host().power_loss()
+    expect output_of("scan tree") == rows + "new\trow\n"
+  })
+}
+
+test "a shrink's recovery can fail too" with scenarios {
+  with_free_pages(() => check_all_or_nothing("shrink tree", reads: ["scan tree"], ignored_files: [
+    "tree",
+  ]))
+}

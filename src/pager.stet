@@ -173,7 +173,10 @@ pub fn Pager.cut_leftovers(self) {
   claim io.File.write_at never called
 
   size = @header.page_count * @header.page_size
-  if not @unfinished.is_empty() or @file.size() == size { return }
+  if not @unfinished.is_empty() { return }
+
+  // The kill may have come between the cut and its sync.
+  if @file.size() == size { return @file.sync() }
 
   nothing = Commit { old_size: size, new_size: size, undo: [], journal: [], pages: [] }
   write_commit(@file, @header.page_size, nothing)

@@ -1,7 +1,8 @@
-// Describes a survey or a run for people to read.
+// Describes a survey, a run or a shrink for people to read.
 import printf
 import ./budget { Budget }
 import ./defrag { Ending }
+import ./outline { Outline }
 import ./page { PageSize }
 import ./ranges { Range }
 import ./survey { Survey }
@@ -21,8 +22,7 @@ fn percent_full(bytes: Size, leaves: Size, page_size: PageSize) -> Int {
   if leaves == 0 { 0 } else { 100 * bytes / (leaves * page.capacity(page_size)) }
 }
 
-pub fn summary(surveyed: Survey, page_size: PageSize) -> Text {
-  outline = surveyed.outline
+pub fn summary(outline: Outline, page_size: PageSize) -> Text {
   leaves = outline.leaves
   full = percent_full(ranges.bytes_in(leaves), leaves.size, page_size)
   jumps = survey.jumps(leaves).with_noun("jump", "jumps")
@@ -84,6 +84,10 @@ fn range_line(surveyed: Survey, range: Range, page_size: PageSize) -> Text {
   leaves = range.leaf_count().with_noun("leaf", "leaves")
   full = percent_full(range.bytes, range.leaf_count(), page_size)
   "  from \"{key}\": {leaves}, {full}% full, {range.jumps.with_noun("jump", "jumps")}\n"
+}
+
+pub fn given_back(pages: Size, page_size: PageSize) -> Text {
+  "gave back {pages.with_noun("page", "pages")} ({(pages * page_size).with_commas()} bytes)"
 }
 
 pub fn outcome(ending: Ending, steps: Size, budget: Budget) -> Text {
