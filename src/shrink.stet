@@ -37,13 +37,21 @@ pub fn Shrink.finish<E>(edit self, pause: fn() fails E) -> Ending {
 }
 
 fn Shrink.make_pass<E>(edit self, pause: fn() fails E) {
-  var pass = Pass { gap: @tree.gap }
+  var pass = Pass { gap: @gap_to_resume() }
   loop {
     layout = Layout(@outline(), @keep)
     moves = pass.next_moves(layout)
     if moves.is_empty() and not layout.has_free_tail() { return }
     @move(edit pass, moves, layout.end, pause)
   }
+}
+
+// With no budget, a stopped slide is taken up from far enough back to be the only one, so that no
+// leaf moves twice.
+fn Shrink.gap_to_resume(self) -> PageNumber? {
+  gap = try @tree.gap
+  if @budget.limit is not none { return gap }
+  min(gap, try Layout(@outline(), @keep).slide_start())
 }
 
 // A slide that's under way comes first. It has split a range in two, which filling its gap would

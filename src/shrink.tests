@@ -178,3 +178,55 @@ test "the bookmark of a run goes with its leaf, and never passes to another" {
   after = outline_now()
   expect after.bookmark == if marked == 4 { after.leaves[1].page } else { none }
 }
+
+// Deletes the rows of one leaf, which frees its page.
+fn empty_leaf(edit model: Model, at: Size) {
+  var opened = tree.open("tree", :write), unlimited = Budget(none)
+  for row in opened.rows(opened.outline().leaves[at]) {
+    opened.delete(row.key)
+    _ = model.rows.remove(row.key)
+  }
+
+  opened.commit(edit unlimited)
+}
+
+// A slide through the file takes about eight nights. The pages that are freed may be side by side,
+// and so make a larger hole than the slide's own.
+test "nightly shrinks carry on, though each day frees a page near the front" {
+  var model = samples.laid_out([Block { first_page: 20, rows: List.filled(100, 2) }])
+  _ = checked_shrink(Settings {}, none, model)
+  is_one_hole = each(true, false)
+
+  var sizes = List<Size>()
+  for night in 0..20 {
+    empty_leaf(edit model, if is_one_hole { 1 } else { 1 + night })
+    _ = checked_shrink(Settings { spare: 6 }, 50, model)
+    sizes.push(outline_now().page_count)
+  }
+
+  expect sizes[19] < sizes[9] < sizes[0]
+}
+
+test "after a stop and some edits, a shrink with no budget moves no leaf twice" (
+  seed: u32,
+  settings: Settings,
+  budget: SmallBudget,
+) {
+  var rng = random.new(seed), model = purged_tree(edit rng)
+  defragment(none)
+  purge(edit model, edit rng, 20)
+  for _ in 0..1 + rng.below(4) { _ = checked_shrink(Settings {}, budget, model) }
+
+  purge(edit model, edit rng, rng.below(40))
+  model.edit_randomly(edit rng, 300, rng.below(4))
+  expect checked_shrink(settings, none, model) == :finished
+}
+
+test "a shrink with no budget goes back for a page that was freed behind a stopped one" {
+  var model = samples.laid_out([Block { first_page: 9, rows: List.filled(30, 2) }])
+  expect checked_shrink(Settings {}, 60, model) is :over_budget(_)
+  expect tree.open("tree", :read).gap is not none
+
+  empty_leaf(edit model, 1)
+  expect checked_shrink(Settings {}, none, model) == :finished
+}
