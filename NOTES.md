@@ -57,9 +57,9 @@ A *run* is one `defrag`, and a *shrink* is one `shrink`.
 - Each step of a shrink cuts off the free pages at the file's end, but for those that `--keep` needs.
 - A shrink with a budget carries on where the last one stopped, and only then goes back for pages that
   edits have freed since. One with no budget goes back first, so as to move no leaf twice.
-- A shrink that sees edits, or a run, goes through the file at most twice. It then says "finished", and
-  leaves what they freed behind it to the next. It reports the pages that it cut off itself, whatever
-  they added.
+- A shrink that sees edits, or a run, goes back once for the pages that they freed behind it. It then
+  says "finished", and leaves any more to the next. It reports the pages that it cut off itself,
+  whatever they added.
 - While a commit is under way, or after it's killed, its journal makes the file longer. Readers see
   past it, and the next commit removes it. If that's too much for a budget, the run or the shrink
   stops and says how many pages it needs.

@@ -474,3 +474,27 @@ test "a shrink's recovery can fail too" with scenarios {
     "tree",
   ]))
 }
+
+test "edits and scans get their turn while two shrinks and a run are under way" with scenarios {
+  with_tree(120, () => {
+    expect output_of("apply t", deletes(List.filled_by(70, id => id))) == ""
+    rows = output_of("scan t")
+    simulate(only: [], () => {
+      others = [
+        start_command("shrink t --spare 1 --pause 1s"),
+        start_command("defrag t --spare 2 --pause 1s"),
+        start_command("shrink t --spare 2 --pause 1s --keep 2 --budget 90"),
+      ]
+      var added = ""
+      for i in 0..3 {
+        wait(1s)
+        expect output_of("put t new{i} row") == ""
+        added += "new{i}\trow\n"
+        expect output_of("scan t") == rows + added
+      }
+
+      for process in others { expect process.wait_for_exit(1h) == 0 }
+      expect output_of("scan t") == rows + added
+    })
+  })
+}

@@ -1,6 +1,6 @@
-// When a run pauses for other commands. That's after each step, unless it has just caught up with
-// their edits, by reading every branch. On a large tree that takes far longer than a step, so it
-// first makes steps for as long again, or until it has written a page for each branch.
+// When a run or a shrink pauses for other commands. That's after each step, unless it has just
+// caught up with their edits, by reading every branch. On a large tree that takes far longer than a
+// step, so it first makes steps for as long again, or until it has written a page for each branch.
 
 // `most_spent` is the run's count of written pages at which it pauses, whatever the time.
 pub type Pacing =

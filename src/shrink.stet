@@ -4,6 +4,7 @@ import ./budget { Budget, OverBudget, pays_for_writes }
 import ./compaction { Layout, Move }
 import ./defrag { Ending, Spare }
 import ./outline { Outline }
+import ./pacing { Pacing }
 import ./page { PageNumber }
 import ./tree { Tree }
 
@@ -21,6 +22,9 @@ pub type Shrink {
 // holes, and then a slide for the leaves that are still past the new end.
 type Pass {
   gap: PageNumber?,  // during a slide, the page that it fills next
+  has_begun_slide: Bool = false,
+  saw_edits: Bool = false,
+  pacing: Pacing = :each_step,
 }
 
 pub fn Shrink.new(take tree: Tree, keep: Size, spare: Spare, limit: Size?) -> Shrink {
@@ -31,18 +35,38 @@ pub fn Shrink.outline(self) -> Outline { @tree.outline() }
 
 // Calls `pause` between steps, with the file unlocked.
 pub fn Shrink.finish<E>(edit self, pause: fn() fails E) -> Ending {
-  @make_pass(pause) catch OverBudget(refusal) { return :over_budget(refusal.needed) }
+  // A second pass takes what edits freed behind the first. But they could supply new work forever.
+  for _ in 0..2 {
+    var pass = Pass { gap: @gap_to_resume() }
+    @make_pass(edit pass, pause) catch OverBudget(refusal) { return :over_budget(refusal.needed) }
+    if not pass.saw_edits { break }
+  }
+
   @tree.cut_leftovers()
   :finished
 }
 
-fn Shrink.make_pass<E>(edit self, pause: fn() fails E) {
-  var pass = Pass { gap: @gap_to_resume() }
+// Each step shortens the file or takes a slide further, so a pass ends unless edits lengthen the
+// file. They only do that once they've used up its free pages, and then the pass ends too.
+fn Shrink.make_pass<E>(edit self, edit pass: Pass, pause: fn() fails E) {
+  var outline = @outline()
   loop {
-    layout = Layout(@outline(), @keep)
+    layout = Layout(outline, @keep)
     moves = pass.next_moves(layout)
     if moves.is_empty() and not layout.has_free_tail() { return }
-    @move(edit pass, moves, layout.end, pause)
+
+    cut_before = @pages_cut
+    was_edited = @move(edit pass, moves, layout.end, pause)
+    pages_left = outline.page_count - (@pages_cut - cut_before)
+
+    noticed = Clock.monotonic()
+    outline = @outline()
+    if was_edited {
+      pass.saw_edits = true
+      pass.pacing = :catching_up(noticed, @budget.spent + outline.branches.size)
+    }
+
+    if outline.page_count > pages_left { return }
   }
 }
 
@@ -64,21 +88,30 @@ fn Pass.next_moves(edit self, layout: Layout) -> List<Move> {
   }
 
   fills = layout.fill_holes()
-  if not fills.is_empty() { return fills }
+  if not fills.is_empty() or @has_begun_slide { return fills }
 
   start = layout.slide_start() else return []
   @gap = start
+  @has_begun_slide = true
   layout.slide(start)
 }
 
-// Makes steps until the moves are done, or someone else changes the tree. With no moves, its one
-// step only cuts.
-fn Shrink.move<E>(edit self, edit pass: Pass, moves: [Move], end: Size, pause: fn() fails E) {
+// Makes steps until the moves are done, or returns true as soon as someone else changes the tree.
+// With no moves, its one step only cuts.
+fn Shrink.move<E>(
+  edit self,
+  edit pass: Pass,
+  moves: [Move],
+  end: Size,
+  pause: fn() fails E,
+) -> Bool {
   var rest = moves
   loop {
+    pass.pacing.begin_step()
     rest = rest[@commit_step(rest, end, is_slide: pass.gap is not none)..]
     pass.gap = @tree.gap
-    if @tree.give_way(pause) or rest.is_empty() { return }
+    if pass.pacing.is_pause_due(@budget.spent) and @tree.give_way(pause) { return true }
+    if rest.is_empty() { return false }
   }
 }
 

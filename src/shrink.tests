@@ -1,3 +1,4 @@
+import io
 import random
 import system { FakeDisk }
 import ./defrag { Run }
@@ -229,4 +230,117 @@ test "a shrink with no budget goes back for a page that was freed behind a stopp
 
   empty_leaf(edit model, 1)
   expect checked_shrink(Settings {}, none, model) == :finished
+}
+
+// Makes a shrink with something else in each pause. What that writes or adds isn't the shrink's.
+fn shrink_among(
+  settings: Settings,
+  limit: Size?,
+  edit model: Model,
+  meddle: fn(edit Model),
+) -> Size {
+  var other_writes = Disk.write_at.calls.size, page_count = outline_now().page_count, pages_cut = 0
+  var shrink = settings.start(limit)
+  _ = shrink.finish(() => {
+    expect scan() == model.scan() and outline_now().page_count <= page_count
+    pages_cut += page_count - outline_now().page_count
+
+    writes_before = Disk.write_at.calls.size
+    meddle(edit model)
+    other_writes += Disk.write_at.calls.size - writes_before
+    page_count = outline_now().page_count
+  })
+
+  expect Disk.write_at.calls.size - other_writes == shrink.budget.spent
+  expect shrink.pages_cut == pages_cut + page_count - shrink.outline().page_count
+  steps = shrink.steps
+  _ = take shrink
+  expect scan() == model.scan()
+  steps
+}
+
+test "edits, runs and other shrinks between the steps lose nothing" (
+  seed: u32,
+  settings: Settings,
+  budget: u8?,
+) {
+  var rng = random.new(seed), model = purged_tree(edit rng)
+  _ = shrink_among(settings, budget.map(pages => Size(pages)), edit model, (edit rows) => {
+    match rng.below(6) {
+      0 => rows.edit_randomly(edit rng, 300, rng.below(30), rng.below(30))
+      1 => purge(edit rows, edit rng, rng.below(30))
+      2 => defragment(rng.below(60))
+      3 => _ = Settings { keep: rng.below(5) }.start(rng.below(30)).finish(() => {})
+      else => {}
+    }
+  })
+
+  expect checked_shrink(settings, none, model) == :finished
+}
+
+test "an edit that fails between a shrink's steps happens completely or not at all" (
+  seed: u32,
+  settings: Settings,
+) {
+  var rng = random.new(seed), model = purged_tree(edit rng)
+  _ = shrink_among(settings, none, edit model, (edit rows) => {
+    var edited = copy rows
+    Disk.failing_changes = [rng.below(30)]
+    _ = edited.edit_randomly(edit rng, 300, 2, 3) catch io.Error(_) {}
+    Disk.failing_changes = []
+    if scan() != rows.scan() { rows = edited }
+  })
+}
+
+test "a shrink that's disturbed only once still leaves just the pages to keep" (
+  seed: u32,
+  settings: Settings,
+) {
+  var rng = random.new(seed), model = purged_tree(edit rng), pauses_left = 1 + rng.below(4)
+  _ = shrink_among(settings, none, edit model, (edit rows) => {
+    pauses_left -= 1
+    if pauses_left != 0 { return }
+    rows.edit_randomly(edit rng, 300, rng.below(200), rng.below(300))
+    defragment(rng.below(2) * 1000)
+  })
+
+  expect free_pages(outline_now()) <= settings.keep
+}
+
+test "shrinks between a run's steps lose nothing, and the run ends" (
+  seed: u32,
+  settings: Settings,
+) {
+  var rng = random.new(seed), model = purged_tree(edit rng), steps = 0
+  _ = Run(tree.open("tree", :write), Goal(256, 90, 10, 4), 3, none).finish(() => {
+    steps += 1
+    expect steps <= 200
+    _ = checked_shrink(settings, if rng.below(2) == 0 { none } else { rng.below(30) }, model)
+  })
+
+  expect scan() == model.scan()
+}
+
+// Each pause frees the first leaf's page. With new rows too, the file grows, as a queue's would.
+test "a shrink ends, even if edits keep making new work for it" {
+  var model = samples.laid_out([Block { first_page: 20, rows: List.filled(100, 10) }])
+  var next_id = 1000
+  new_rows = each(0, 10, 300)
+  _ = shrink_among(Settings { spare: 6 }, none, edit model, (edit rows) => {
+    expect next_id < 1000 + 45 * 300
+    var opened = tree.open("tree", :write), unlimited = Budget(none)
+    for id in next_id..next_id + new_rows {
+      row = Row { key: copy id.zero_pad(5).bytes, value: List.filled(15, u8('v')) }
+      _ = rows.rows.put(row.key, row.value)
+      opened.put(row)
+    }
+
+    for row in rows.scan()[..max(new_rows, 10)] {
+      _ = rows.rows.remove(row.key)
+      opened.delete(row.key)
+    }
+
+    opened.commit(edit unlimited)
+    next_id += 300
+  })
 }
