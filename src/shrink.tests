@@ -344,3 +344,54 @@ test "a shrink ends, even if edits keep making new work for it" {
     next_id += 300
   })
 }
+
+type Fault = power_cut | failed_change
+
+// Each shrink may have to undo the last one's commit, out of its own budget.
+test "shrinks that are cut short keep the rows, and later ones finish the job" (
+  seed: u32,
+  settings: Settings,
+  fault: Fault,
+) {
+  var rng = random.new(seed), model = purged_tree(edit rng)
+  first = outline_now()
+  for _ in 0..8 {
+    (before, limit, writes_before) = (outline_now(), rng.below(60), Disk.write_at.calls.size)
+    match fault {
+      :power_cut => Disk.power_loss_after = rng.below(40)
+      :failed_change => Disk.failing_changes = [rng.below(40)]
+    }
+
+    _ = settings.start(limit).finish(() => {}) catch io.Error(_) {}
+    Disk.failing_changes = []
+    if fault == :power_cut { Disk.restart(rng.below(1000)) }
+
+    expect Disk.write_at.calls.size - writes_before <= limit
+    expect scan() == model.scan() and count_jumps(outline_now()) <= count_jumps(before) + 5
+  }
+
+  expect checked_shrink(settings, none, model) == :finished
+  expect_order_kept(first, outline_now())
+  expect Fs.files["tree"].size == outline_now().page_count * 256
+}
+
+fn is_reported_damaged() -> Bool {
+  _ = scan() catch page.Damage(_) { return true }
+  false
+}
+
+// Whatever a shrink moves gets a new checksum and a new entry in its parent.
+test "a shrink never makes an old copy of a page pass for a good one" (
+  seed: u32,
+  settings: Settings,
+) {
+  var rng = random.new(seed), model = purged_tree(edit rng)
+  earlier = copy Fs.files["tree"]
+  model.edit_randomly(edit rng, 300, 30, 200)
+
+  at = 256 * (1 + rng.below(earlier.size / 256 - 1))
+  io.open_to_write("tree").write_at(at, earlier[at..at + 256])
+  was_reported = is_reported_damaged()
+  _ = settings.start(none).finish(() => {}) catch page.Damage(_) { expect was_reported }
+  expect is_reported_damaged() == was_reported
+}
