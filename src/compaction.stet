@@ -16,6 +16,9 @@ pub type Content = free | header | branch | lone_leaf | ordered_leaf
 pub data Layout { pages: List<Content>, end: Size }
 
 pub fn Layout.new(outline: Outline, keep: Size) -> Layout {
+  claim result.end
+    == min(1 + outline.branches.size + outline.leaves.size + keep, outline.page_count)
+
   leaves = outline.leaves
   var pages = List.filled(outline.page_count, Content.free)
   pages[0] = :header
@@ -34,8 +37,25 @@ pub fn Layout.has_free_tail(self) -> Bool { @end < @pages.size and @pages.last()
 
 // Moves the file's last pages to its first free ones, until it meets a leaf that has to slide.
 pub fn Layout.fill_holes(self) -> List<Move> {
+  // It parts no leaves that follow one another, and takes only what lies past the new end.
+  claim every move in result {
+    move.from >= @end and @pages[move.from] != :ordered_leaf and @pages[move.to] == :free
+  }
+
+  // No page is moved twice, or filled twice.
+  claim every at in 1..result.size {
+    result[at].from < result[at - 1].from and result[at].to > result[at - 1].to
+  }
+
   var moves = List<Move>(), to = 0
   for from in reverse @end..@pages.size {
+    invariant every move in moves {
+      @end <= move.from < @pages.size
+        and move.to < @pages.size
+        and @pages[move.from] != :ordered_leaf
+        and @pages[move.to] == :free
+    }
+
     if @pages[from] == :ordered_leaf { break }
     if @pages[from] == :free { continue }
 
@@ -65,11 +85,59 @@ pub fn Layout.slide_start(self) -> PageNumber? {
   start
 }
 
+spec fn is_leaf(content: Content) -> Bool { content is :lone_leaf | :ordered_leaf }
+
 // Closes up the free pages from `start` on. It moves nothing if no leaf lies past the new end.
 pub fn Layout.slide(self, start: PageNumber) -> List<Move> {
+  claim if (every number in @end..@pages.size { not is_leaf(@pages[number]) }) { result.is_empty() }
+
+  // Pages only move down, and each goes to a free one or to one that an earlier move has left.
+  claim every at, move in result {
+    move.to < move.from
+      and (@pages[move.to] == :free or any earlier in result[..at] { earlier.from == move.to })
+  }
+
+  // They keep their order, so none is moved twice, and they end up side by side.
+  claim every at in 1..result.size {
+    result[at].from > result[at - 1].from and result[at].to == result[at - 1].to + 1
+  }
+
+  // A page that moves takes along the leaves on both sides of it, so they stay in order with it.
+  claim every at, move in result {
+    (if is_leaf(@pages[move.from - 1]) { at > 0 and result[at - 1].from == move.from - 1 })
+      and if move.from + 1 < @pages.size and is_leaf(@pages[move.from + 1]) {
+        at + 1 < result.size and result[at + 1].from == move.from + 1
+      }
+  }
+
   last = @last_leaf_to_move() else return []
   var moves = List<Move>(), distance = 0
   for from in start..last + 1 {
+    invariant distance == 0 or 0 < distance <= from
+    invariant if distance == 0 { moves.is_empty() }
+    invariant every at, move in moves {
+      0 <= move.to < move.from < from and move.to == from - distance - moves.size + at
+    }
+
+    // The `distance` pages before this one are empty, and those in use have all been moved.
+    invariant every number in from - distance - moves.size..from {
+      number >= 0 and (@pages[number] == :free or any move in moves { move.from == number })
+    }
+
+    invariant every at, move in moves {
+      @pages[move.to] == :free or any earlier in moves[..at] { earlier.from == move.to }
+    }
+
+    invariant if distance > 0 and @pages[from - 1] != :free { moves.last()?.from == from - 1 }
+    invariant every at, move in moves {
+      (if @pages[move.from - 1] != :free { at > 0 and moves[at - 1].from == move.from - 1 })
+        and if move.from + 1 < from and @pages[move.from + 1] != :free {
+          at + 1 < moves.size and moves[at + 1].from == move.from + 1
+        }
+    }
+
+    invariant every move in moves[..max(moves.size - 1, 0)] { move.from + 1 < from }
+
     if @pages[from] == :free {
       distance += 1
     } else if distance > 0 {

@@ -145,6 +145,18 @@ fn print_survey(title: Str, surveyed: Survey, page_size: page.PageSize) {
 }
 
 fn shrink_file(path: Path, pace: Pace, keep: Size) {
+  // A shrink makes no more writes than its budget, and has no other way to change the file's pages.
+  claim if pace.budget is some(limit) { io.File.write_at.calls.size <= limit }
+  claim never uses files except [
+    files.read,
+    io.open_to_write,
+    io.File.write_at,
+    io.File.resize,
+    io.File.sync,
+    io.File.lock,
+    io.File.unlock,
+  ]
+
   opened = tree.open(path, :write)
   page_size = opened.page_size()
   var maintenance = Shrink(opened, keep, pace.spare, pace.budget)

@@ -35,8 +35,12 @@ pub fn Shrink.outline(self) -> Outline { @tree.outline() }
 
 // Calls `pause` between steps, with the file unlocked.
 pub fn Shrink.finish<E>(edit self, pause: fn() fails E) -> Ending {
+  claim pays_for_writes(old @budget, @budget)
+
   // A second pass takes what edits freed behind the first. But they could supply new work forever.
   for _ in 0..2 {
+    invariant pays_for_writes(old @budget, @budget)
+
     var pass = Pass { gap: @gap_to_resume() }
     @make_pass(edit pass, pause) catch OverBudget(refusal) { return :over_budget(refusal.needed) }
     if not pass.saw_edits { break }
@@ -49,8 +53,12 @@ pub fn Shrink.finish<E>(edit self, pause: fn() fails E) -> Ending {
 // Each step shortens the file or takes a slide further, so a pass ends unless edits lengthen the
 // file. They only do that once they've used up its free pages, and then the pass ends too.
 fn Shrink.make_pass<E>(edit self, edit pass: Pass, pause: fn() fails E) {
+  claim pays_for_writes(old @budget, @budget)
+
   var outline = @outline()
   loop {
+    invariant pays_for_writes(old @budget, @budget)
+
     layout = Layout(outline, @keep)
     moves = pass.next_moves(layout)
     if moves.is_empty() and not layout.has_free_tail() { return }
@@ -105,8 +113,12 @@ fn Shrink.move<E>(
   end: Size,
   pause: fn() fails E,
 ) -> Bool {
+  claim pays_for_writes(old @budget, @budget)
+
   var rest = moves
   loop {
+    invariant pays_for_writes(old @budget, @budget)
+
     pass.pacing.begin_step()
     rest = rest[@commit_step(rest, end, is_slide: pass.gap is not none)..]
     pass.gap = @tree.gap
@@ -118,6 +130,8 @@ fn Shrink.move<E>(
 // Makes the first few moves, and returns how many. A step's writes are only known once it has been
 // worked out, so one that has too many is tried again at half the size.
 fn Shrink.commit_step(edit self, moves: [Move], end: Size, is_slide: Bool) -> Size {
+  claim pays_for_writes(old @budget, @budget)
+
   loop {
     count = min(@step_size, moves.size)
     relocate(edit @tree, moves[..count])

@@ -55,9 +55,19 @@ pub fn Space.note_commit(edit self) {
   @taken.clear()
 }
 
+spec fn Space.is_unused(self, number: PageNumber) -> Bool {
+  @free.has(number) or @released.has(number)
+}
+
 // Cuts unused pages off the end, down to `least` pages at the lowest, and returns how many. A
 // commit cuts last of all, so released pages can go too. Nothing may be taken before it.
 pub fn Space.cut_toward(edit self, least: Size) -> Size {
+  // It cuts off no page that's in use, and stops only at one that is, or at `least`.
+  claim @page_count == old @page_count - result
+  claim every number in @page_count..old @page_count { (old self).is_unused(number) }
+  claim @page_count <= least or not (old self).is_unused(@page_count - 1)
+  claim @page_count >= min(least, old @page_count)
+
   released = Set.of(@released)
   var end = @page_count
   while end > least and (@free.has(end - 1) or released.has(end - 1)) { end -= 1 }
