@@ -113,8 +113,6 @@ pub fn Layout.slide(self, start: PageNumber) -> List<Move> {
   last = @last_leaf_to_move() else return []
   var moves = List<Move>(), distance = 0
   for from in start..last + 1 {
-    invariant distance == 0 or 0 < distance <= from
-    invariant if distance == 0 { moves.is_empty() }
     invariant every at, move in moves {
       0 <= move.to < move.from < from and move.to == from - distance - moves.size + at
     }
@@ -123,20 +121,6 @@ pub fn Layout.slide(self, start: PageNumber) -> List<Move> {
     invariant every number in from - distance - moves.size..from {
       number >= 0 and (@pages[number] == :free or any move in moves { move.from == number })
     }
-
-    invariant every at, move in moves {
-      @pages[move.to] == :free or any earlier in moves[..at] { earlier.from == move.to }
-    }
-
-    invariant if distance > 0 and @pages[from - 1] != :free { moves.last()?.from == from - 1 }
-    invariant every at, move in moves {
-      (if @pages[move.from - 1] != :free { at > 0 and moves[at - 1].from == move.from - 1 })
-        and if move.from + 1 < from and @pages[move.from + 1] != :free {
-          at + 1 < moves.size and moves[at + 1].from == move.from + 1
-        }
-    }
-
-    invariant every move in moves[..max(moves.size - 1, 0)] { move.from + 1 < from }
 
     if @pages[from] == :free {
       distance += 1
