@@ -1,15 +1,17 @@
 # Notes
 
 ## Open questions
-- **Should a shrink with nothing to give back undo a killed commit?** The ticket says both that it then
-  writes nothing, and that the file ends exactly as long as its pages. Undoing takes writes, so a whole
-  journal stays until the next commit. Anything else past the last page is cut off, which takes none.
+- **May `--trim` move ranges that are ordered and full enough?** The ticket asks for as many pages as it
+  can give back, but rule 2 forbids a run to move those, and I kept the rule. So a trim never cuts below
+  the last leaf that `map` shows in capitals, even one that the same run has just placed. After a purge
+  of the lowest keys, it still takes a `shrink` to get the space back.
 
 ## Rules that must always hold
-A *run* is one `defrag`, and a *shrink* is one `shrink`.
+A *run* is one `defrag`, and a *shrink* is one `shrink`. A *trim* is the part of a run that `--trim`
+adds, so the rules for runs cover it too.
 
 1. A scan returns the same rows in the same order after every step of a run or a shrink, and after a
-   kill or a power cut at any moment. So a shrink never cuts off a page that's in use.
+   kill or a power cut at any moment. So neither cuts off a page that's in use.
 2. A run never moves or rewrites a range that's already ordered and full enough. A shrink may move
    one, but repacks nothing.
 3. A run or a shrink never writes more pages than its budget.
@@ -30,6 +32,9 @@ A *run* is one `defrag`, and a *shrink* is one `shrink`.
 9. With no edits, a finished shrink leaves no more free pages than `--keep`, and no more jumps than it
    found. Leaves that followed one another still do, and what `map` showed in capitals still is. One
    that's stopped or killed adds at most the allowance of 5 jumps.
+10. With no edits, a run that finishes with `--trim` leaves no more jumps, and no longer a file, than it
+    would without. A trim gives nothing back that would leave fewer free pages than `--keep`, and a run
+    that stops before its repacking has finished gives nothing back at all.
 
 ## Other rules
 - `--range` is the least length of an ordered range. A shorter stretch may be moved with its
@@ -37,9 +42,10 @@ A *run* is one `defrag`, and a *shrink* is one `shrink`.
   settled ranges or the tree's ends. A lone leaf there is moved if it's beside neither neighbor.
 - The budget counts every page that's written: leaves, branches, the header, the journal, and
   undoing a commit that an earlier kill left half done. Cutting the file counts as no write.
-- A run doesn't shrink the file. Pages that it frees are reused by later edits, or given back by a shrink.
+- Without `--trim`, a run doesn't shrink the file. Pages that it frees are reused by later edits, or given
+  back by a shrink.
 - A run with no budget may stop early to keep rule 8. It says "finished, but found no room", and a
-  second run can then do more.
+  second run can then do more. That counts as finished for `--trim`.
 - A leaf is full enough if taking the next row would put it past `--fill` less `--slack`.
 - A range is worse the more jumps it has per leaf, and the more of its leaves repacking would save.
 - Neighboring ranges that each have fewer than three jumps and leaves to save, added together, are
@@ -60,6 +66,14 @@ A *run* is one `defrag`, and a *shrink* is one `shrink`.
 - A shrink that sees edits, or a run, goes back once for the pages that they freed behind it. It then
   says "finished", and leaves any more to the next. It reports the pages that it cut off itself,
   whatever they added.
+- A trim moves leaves that aren't settled, as well as branches, but never parts two that follow one
+  another. Up to `--range` or `--spare` of those, whichever is more, go in one step, which the budget has
+  to cover. More than that, or any that follow a settled leaf or lead up to one, stay where they are.
+- A trim among edits goes back once, as a shrink does. It also counts a turn in which it cut nothing as
+  the end of a pass, so it may say "finished" and leave pages to the next.
+- A trim doesn't carry on a stopped shrink's slide, and leaves its place in the header for the next shrink.
+- With nothing to give back, a shrink or a trim writes nothing, so a killed commit's whole journal stays
+  until the next commit. Anything else past the last page is cut off, and isn't counted as given back.
 - While a commit is under way, or after it's killed, its journal makes the file longer. Readers see
   past it, and the next commit removes it. If that's too much for a budget, the run or the shrink
   stops and says how many pages it needs.
