@@ -8,7 +8,8 @@ import ./outline { Outline }
 import ./page { PageNumber }
 import ./survey { is_jump }
 
-pub data Move { from: PageNumber, to: PageNumber }
+// The pages of one move are side by side, and go in the same step. Only a trim moves several.
+pub data Move { from: PageNumber, to: PageNumber, size: Size = 1 }
 
 pub type Content = free | header | branch | lone_leaf | ordered_leaf
 

@@ -1,0 +1,95 @@
+// Works out which pages a run moves when it trims the file, and where to.
+//
+// Unlike a shrink, it leaves settled leaves where they are, and no step of it may add a jump. So it
+// moves whole *pieces*: a branch, or leaves that follow one another and none of which is settled.
+import ./compaction { Move }
+import ./outline { Outline }
+import ./page { PageNumber }
+import ./survey { Survey, is_jump }
+
+// A leaf that follows the one in the page before continues its piece.
+type Mark = free | starts_piece | continues_piece
+
+fn mark_pages(outline: Outline) -> List<Mark> {
+  var marks = List.filled(outline.page_count, Mark.free)
+  marks[0] = :starts_piece
+  for number in outline.branches { marks[number] = :starts_piece }
+  for leaf in outline.leaves { marks[leaf.page] = :starts_piece }
+  for at in 1..outline.leaves.size {
+    if not is_jump(outline.leaves, at) { marks[outline.leaves[at].page] = :continues_piece }
+  }
+
+  marks
+}
+
+// The first page that lies past the header and every settled leaf.
+fn past_settled(surveyed: Survey) -> PageNumber {
+  var first = 1
+  for at, leaf in surveyed.outline.leaves {
+    if surveyed.is_settled[at] { first = max(first, leaf.page + 1) }
+  }
+
+  first
+}
+
+// Moves the file's last pieces to the first holes that fit them, until it could end at `end` or
+// meets a piece that has to stay, as one of more than `longest` pages does. If none fits in a hole,
+// they close up instead. Either may make room for more, so the caller asks again afterward.
+pub fn moves(surveyed: Survey, end: Size, longest: Size) -> List<Move> {
+  marks = mark_pages(surveyed.outline)
+  first_movable = past_settled(surveyed)
+  var room = Room { is_free: marks.map(mark => mark == :free) }
+  var fills = List<Move>(), unplaced = List<Move>(), unplaced_pages = 0, top = marks.size
+  while top + unplaced_pages > end {
+    if marks[top - 1] == :free {
+      top -= 1
+      continue
+    }
+
+    var from = top - 1
+    while marks[from] == :continues_piece { from -= 1 }
+    size = top - from
+    if from < first_movable or size > longest { break }
+
+    if room.take_first(size, below: from) is some(to) {
+      fills.push(Move { from, to, size })
+    } else {
+      unplaced.push(Move { from, to: from, size })
+      unplaced_pages += size
+    }
+
+    top = from
+  }
+
+  if fills.is_empty() { close_up(unplaced.reversed(), top) } else { fills }
+}
+
+// Puts pieces, which are in the file's order, side by side from `start` on.
+fn close_up(pieces: [Move], start: PageNumber) -> List<Move> {
+  var closing = List<Move>(), to = start
+  for piece in pieces {
+    if to < piece.from { closing.push(Move { ..piece, to }) }
+    to += piece.size
+  }
+
+  closing
+}
+
+// The pages that are still free. Holes only get smaller, so a search for one of some size starts
+// where the last such search stopped.
+type Room { is_free: List<Bool>, searched: Map<Size, PageNumber> = Map() }
+
+// Takes the first `size` free pages in a row.
+fn Room.take_first(edit self, size: Size, below: PageNumber) -> PageNumber? {
+  edit first = @searched.get_or_insert(size, 0)
+  for number in first..below {
+    if not @is_free[number] {
+      first = number + 1
+    } else if number + 1 - first == size {
+      @is_free[first..number + 1].fill(false)
+      return first
+    }
+  }
+
+  none
+}
