@@ -11,6 +11,10 @@ import ./survey { is_jump }
 // The pages of one move are side by side, and go in the same step. Only a trim moves several.
 pub data Move { from: PageNumber, to: PageNumber, size: Size = 1 }
 
+pub fn Move.page_by_page(self) -> List<Move> {
+  List.filled_by(@size, offset => Move { from: @from + offset, to: @to + offset })
+}
+
 pub type Content = free | header | branch | lone_leaf | ordered_leaf
 
 // What's in each page of the file, and how many pages it should end up with.

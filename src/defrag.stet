@@ -11,6 +11,7 @@ import ./placement { Candidate }
 import ./plan { Plan }
 import ./ranges
 import ./scatter { Added }
+import ./shrink { Shrink }
 import ./step { Progress, Stretch }
 import ./survey { Goal, Survey }
 import ./tree { Tree }
@@ -52,6 +53,11 @@ pub fn Run.new(take tree: Tree, goal: Goal, spare: Spare, limit: Size?) -> Run {
 }
 
 pub fn Run.survey(self) -> Survey { Survey(@tree.outline(), @goal) }
+
+// Hands the file on to a trim, which carries on the run's counts of writes and steps.
+pub fn Run.into_trim(take self, keep: Size) -> Shrink {
+  Shrink.for_run(take @tree, @goal, keep, @spare, @budget, @steps)
+}
 
 // Calls `pause` between steps, with the file unlocked.
 pub fn Run.finish<E>(edit self, pause: fn() fails E) -> Ending {

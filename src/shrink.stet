@@ -1,15 +1,19 @@
 // A shrink. It moves pages toward the front of the file, one committed step at a time, and each
-// step cuts off the free pages that are then at the end.
+// step cuts off the free pages that are then at the end. A run's trim is a shrink that leaves
+// settled leaves alone.
 import ./budget { Budget, OverBudget, pays_for_writes }
 import ./compaction { Layout, Move }
 import ./defrag { Ending, Spare }
 import ./outline { Outline }
 import ./pacing { Pacing }
 import ./page { PageNumber }
+import ./survey { Goal, Survey }
 import ./tree { Tree }
+import ./trim
 
 pub type Shrink {
   tree: Tree,
+  goal: Goal? = none,  // only a trim has one, which says what's settled
   keep: Size,
   spare: Spare,
   pub readonly budget: Budget,
@@ -31,7 +35,28 @@ pub fn Shrink.new(take tree: Tree, keep: Size, spare: Spare, limit: Size?) -> Sh
   Shrink { tree, keep, spare, budget: Budget(limit), step_size: spare }
 }
 
+pub fn Shrink.for_run(
+  take tree: Tree,
+  goal: Goal,
+  keep: Size,
+  spare: Spare,
+  budget: Budget,
+  steps: Size,
+) -> Shrink {
+  Shrink { tree, goal, keep, spare, budget, steps, step_size: spare }
+}
+
 pub fn Shrink.outline(self) -> Outline { @tree.outline() }
+
+// Trims the file if a run's repacking has finished, and returns how the whole run ends.
+pub fn Shrink.finish_run<E>(edit self, repacking: Ending, pause: fn() fails E) -> Ending {
+  if repacking is :over_budget(_) { return repacking }
+
+  trimming = @finish(pause)
+  if trimming == :finished { repacking } else { trimming }
+}
+
+fn Shrink.is_trim(self) -> Bool { @goal is not none }
 
 // Calls `pause` between steps, with the file unlocked.
 pub fn Shrink.finish<E>(edit self, pause: fn() fails E) -> Ending {
@@ -52,6 +77,8 @@ pub fn Shrink.finish<E>(edit self, pause: fn() fails E) -> Ending {
 
 // Each step shortens the file or takes a slide further, so a pass ends unless edits lengthen the
 // file. They only do that once they've used up its free pages, and then the pass ends too.
+// A trim's step may only clear the way for another, which edits could block again each time. So its
+// pass also ends if they come before it has cut anything more.
 fn Shrink.make_pass<E>(edit self, edit pass: Pass, pause: fn() fails E) {
   claim pays_for_writes(old @budget, @budget)
 
@@ -60,12 +87,17 @@ fn Shrink.make_pass<E>(edit self, edit pass: Pass, pause: fn() fails E) {
     invariant pays_for_writes(old @budget, @budget)
 
     layout = Layout(outline, @keep)
-    moves = pass.next_moves(layout)
+    moves = if @goal is some(goal) {
+      trim.moves(Survey(outline, goal), layout.end, longest: max(goal.range, @spare))
+    } else {
+      pass.next_moves(layout)
+    }
+
     if moves.is_empty() and not layout.has_free_tail() { return }
 
     cut_before = @pages_cut
     was_edited = @move(edit pass, moves, layout.end, pause)
-    pages_left = outline.page_count - (@pages_cut - cut_before)
+    pages_left = layout.pages.size - (@pages_cut - cut_before)
 
     noticed = Clock.monotonic()
     outline = @outline()
@@ -75,6 +107,7 @@ fn Shrink.make_pass<E>(edit self, edit pass: Pass, pause: fn() fails E) {
     }
 
     if outline.page_count > pages_left { return }
+    if @is_trim() and was_edited and @pages_cut == cut_before { return }
   }
 }
 
@@ -133,15 +166,17 @@ fn Shrink.commit_step(edit self, moves: [Move], end: Size, is_slide: Bool) -> Si
   claim pays_for_writes(old @budget, @budget)
 
   loop {
-    count = min(@step_size, moves.size)
+    count = count_within(moves, @step_size)
     relocate(edit @tree, moves[..count])
     cut = @tree.edit_space((edit space) => space.cut_toward(end))
-    @tree.gap = if is_slide { moves.get(count)?.to } else { none }
+    if not @is_trim() {
+      @tree.gap = if is_slide { moves.get(count)?.to } else { none }
+    }
 
     @tree.commit(edit @budget) catch OverBudget(refusal) {
       @tree.discard()
       if count <= 1 { fail refusal }
-      @step_size = count / 2
+      @step_size = moves[..count].sum(move => move.size) / 2
       continue
     }
 
@@ -152,6 +187,17 @@ fn Shrink.commit_step(edit self, moves: [Move], end: Size, is_slide: Bool) -> Si
   }
 }
 
+// How many of the first moves take no more than this many pages. The very first always counts.
+fn count_within(moves: [Move], pages: Size) -> Size {
+  var total = 0
+  for at, move in moves {
+    total += move.size
+    if at > 0 and total > pages { return at }
+  }
+
+  moves.size
+}
+
 // Each page goes to a free one, or to one that an earlier move has left.
 fn relocate(edit tree: Tree, moves: [Move]) {
   // A bookmark that edits have left on a free page mustn't come to mark the leaf that's put there.
@@ -160,7 +206,7 @@ fn relocate(edit tree: Tree, moves: [Move]) {
   }
 
   var vacated = Set<PageNumber>()
-  for move in moves {
+  for move in moves.flat_map(whole => whole.page_by_page()) {
     if not vacated.has(move.to) and not tree.edit_space((edit space) => space.claim_page(move.to)) {
       panic("a shrink writes over no page that's in use")
     }

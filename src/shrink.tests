@@ -395,3 +395,201 @@ test "a shrink never makes an old copy of a page pass for a good one" (
   _ = settings.start(none).finish(() => {}) catch page.Damage(_) { expect was_reported }
   expect is_reported_damaged() == was_reported
 }
+
+type SmallRange = Int where 2 <= it <= 8
+
+data Trimming { settings: Settings = Settings {}, range: SmallRange = 4 }
+
+fn Trimming.goal(self) -> Goal { Goal(256, 90, 10, @range) }
+
+fn Trimming.start_run(self, limit: Size?) -> Run {
+  Run(tree.open("tree", :write), @goal(), @settings.spare, limit)
+}
+
+// A trim with no repacking before it meets every kind of leaf.
+fn Trimming.start(self, limit: Size?) -> Shrink { @start_run(limit).into_trim(@settings.keep) }
+
+fn settled_pages(found: Outline, goal: Goal) -> Set<Int> {
+  var pages = Set<Int>()
+  for at, is_settled in Survey(found, goal).is_settled {
+    if is_settled { pages.add(found.leaves[at].page) }
+  }
+
+  pages
+}
+
+// Makes a trim with no edits, and checks the rules after each step and at its end.
+fn checked_trim(trimming: Trimming, limit: Size?, model: Model) -> Ending {
+  (before, rows, writes_before) = (outline_now(), model.scan(), Disk.write_at.calls.size)
+  (keep, settled) = (trimming.settings.keep, settled_pages(before, trimming.goal()))
+  var last = before, shrink = trimming.start(limit)
+
+  ending = shrink.finish(() => {
+    now = outline_now()
+    expect scan() == rows and now.leaves.size == before.leaves.size
+    expect now.page_count <= last.page_count and Fs.files["tree"].size == now.page_count * 256
+    expect free_pages(now) >= keep
+    expect_order_kept(before, now)
+
+    var in_step = 0
+    for at, leaf in now.leaves {
+      expect leaf == Child { ..before.leaves[at], page: leaf.page }
+      if settled.has(before.leaves[at].page) { expect leaf == before.leaves[at] }
+      in_step += Int(leaf.page != last.leaves[at].page)
+    }
+
+    expect in_step <= max(trimming.settings.spare, trimming.range)
+    last = now
+  })
+
+  writes = Disk.write_at.calls[writes_before..]
+  expect not writes.any(call => settled.has(call.args.at / 256))
+  expect writes.size == shrink.budget.spent and writes.size <= (limit else writes.size)
+  expect shrink.pages_cut == before.page_count - last.page_count
+
+  if ending is :over_budget(needed) {
+    expect limit is some(pages) and writes.size + needed > pages
+  } else {
+    expect ending == :finished
+    expect free_pages(last) <= keep or is_held_up(last, trimming)
+    if free_pages(before) <= keep or is_held_up(before, trimming) { expect writes.is_empty() }
+  }
+
+  ending
+}
+
+// No page is free past the last leaves that have to stay, and nothing there fits in a hole. It
+// shares no code with a trim's plan.
+fn is_held_up(found: Outline, trimming: Trimming) -> Bool {
+  var pieces = found.branches.map(number => List.filled(1, Int(number)))
+  for at, leaf in found.leaves {
+    if at == 0 or not follows(found.leaves, at) { pieces.push([]) }
+    pieces[pieces.size - 1].push(leaf.page)
+  }
+
+  settled = settled_pages(found, trimming.goal())
+  staying = pieces.filter(
+    piece => piece.size > max(trimming.range, trimming.settings.spare)
+      or piece.any(it => settled.has(it))
+  )
+
+  last_staying = staying.join([]).max() else 0
+  marks = List
+    .filled_by(found.page_count, it => it == 0 or is_in_use(found, it))
+    .map(is_used => if is_used { u8('x') } else { u8('.') })
+  not marks[last_staying..].has('.')
+    and pieces.all(piece => piece[0] <= last_staying or not marks.contains(".".repeat(piece.size)))
+}
+
+// Short stretches of leaves, mostly full, lie anywhere in the file among holes of every size.
+fn patchy_tree(edit rng: random.Rng) -> Model {
+  var blocks = List.filled_by(1 + rng.below(16), _ => Block {
+    first_page: 0,
+    rows: List.filled_by(1 + rng.below(1 + rng.below(9)), _ => min(1 + rng.below(40), 10)),
+  })
+
+  var in_file = List.filled_by(blocks.size, at => at), next_page = 1
+  rng.shuffle(edit in_file)
+  widest = 1 + rng.below(8)
+  for at in in_file {
+    blocks[at].first_page = next_page + rng.below(2) * rng.below(1 + widest)
+    next_page = blocks[at].first_page + blocks[at].rows.size
+  }
+
+  samples.laid_out(blocks)
+}
+
+fn any_tree(edit rng: random.Rng) -> Model {
+  if rng.below(3) == 0 { purged_tree(edit rng) } else { patchy_tree(edit rng) }
+}
+
+test "a trim gives back all that it can, and the next writes nothing" (
+  seed: u32,
+  trimming: Trimming,
+) {
+  var rng = random.new(seed), model = any_tree(edit rng)
+  expect checked_trim(trimming, none, model) == :finished
+  expect checked_trim(trimming, 0, model) == :finished
+}
+
+test "trims with budgets get the job done" (seed: u32, trimming: Trimming, budget: SmallBudget) {
+  var rng = random.new(seed), model = any_tree(edit rng), limit: Size = budget
+  for _ in 0..6 * outline_now().page_count {
+    bytes = copy Fs.files["tree"]
+    :over_budget(needed) = checked_trim(trimming, limit, model) else return
+    limit = if Fs.files["tree"] == bytes { needed } else { budget }
+  }
+
+  panic("the trims never finish")
+}
+
+// Makes a run and its trim. Returns how it ended, and its steps.
+fn trimming_run(
+  trimming: Trimming,
+  limit: Size?,
+  pause: fn() fails page.Damage | io.Error,
+) -> (Ending, Size) {
+  var run = trimming.start_run(limit)
+  repacking = run.finish(pause)
+  var shrink = run.into_trim(trimming.settings.keep)
+  ending = shrink.finish_run(repacking, pause)
+  (ending, shrink.steps)
+}
+
+test "a run with a trim leaves no more jumps, and no longer a file, than one without" (
+  seed: u32,
+  trimming: Trimming,
+  budget: u8?,
+) {
+  var rng = random.new(seed), model = any_tree(edit rng)
+  (bytes, limit) = (copy Fs.files["tree"], budget.map(pages => Size(pages)))
+  plain_ending = trimming.start_run(limit).finish(() => {})
+  (plain, plain_bytes) = (outline_now(), copy Fs.files["tree"])
+
+  io.save("tree", bytes)
+  writes_before = Disk.write_at.calls.size
+  (ending, _) = trimming_run(trimming, limit, () => { expect scan() == model.scan() })
+  if limit is some(pages) { expect Disk.write_at.calls.size - writes_before <= pages }
+  expect count_jumps(outline_now()) <= count_jumps(plain)
+  expect Fs.files["tree"].size <= plain_bytes.size
+
+  if plain_ending is :over_budget(_) {
+    expect ending == plain_ending and Fs.files["tree"] == plain_bytes
+  } else if ending is not :over_budget(_) {
+    expect ending == plain_ending
+    expect checked_trim(trimming, 0, model) == :finished
+  }
+}
+
+test "repacking and trimming don't keep undoing each other's work" (
+  seed: u32,
+  trimming: Trimming,
+  budget: SmallBudget?,
+) {
+  var rng = random.new(seed), _model = any_tree(edit rng), limit = budget.map(pages => Size(pages))
+  for _ in 0..6 * outline_now().page_count {
+    (ending, steps) = trimming_run(trimming, limit, () => {})
+    limit = budget.map(pages => Size(pages))
+    if steps > 0 { continue }
+    :over_budget(needed) = ending else return
+    limit = needed
+  }
+
+  panic("the runs never end")
+}
+
+test "a trim leaves a stopped shrink's slide for the next shrink" {
+  model = samples.laid_out([Block { first_page: 9, rows: List.filled(30, 10) }])
+  expect checked_shrink(Settings {}, 60, model) is :over_budget(_)
+  var opened = tree.open("tree", :write), unlimited = Budget(none)
+  gap = opened.gap else panic("a slide is under way")
+  _ = opened.edit_space((edit space) => space.claim_page(space.page_count))
+  opened.commit(edit unlimited)
+  _ = take opened
+
+  page_count = outline_now().page_count
+  expect checked_trim(Trimming {}, none, model) == :finished
+  expect outline_now().page_count == page_count - 1 and tree.open("tree", :read).gap == gap
+  expect checked_shrink(Settings {}, none, model) == :finished
+  expect count_jumps(outline_now()) == 0
+}
