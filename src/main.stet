@@ -35,7 +35,7 @@ type Command =
   | scan(file: cli.File)                         // print every row, in key order
   | check(file: cli.File)                        // look for damage
   | map(file: cli.File, Measure)                 // show how scattered the leaves are
-  | defrag(file: cli.File, Measure, Pace)        // repack the worst ranges, and put them in order
+  | defrag(file: cli.File, Measure, Pace, Trim)  // repack the worst ranges, and put them in order
   | shrink(file: cli.File, Pace, Keep)           // give free pages back to the disk
 
 data Create {
@@ -58,6 +58,11 @@ data Keep {
   keep: Size = 0,  // free pages to leave for later edits
 }
 
+data Trim {
+  trim: Bool,   // then give back the free pages at the file's end
+  keep: Size?,  // with --trim, free pages to leave for later edits (0 by default)
+} where trim or keep is none, "--keep needs --trim"
+
 Command is cli.Cli
 
 Pace is cli.Cli {
@@ -65,6 +70,8 @@ Pace is cli.Cli {
 }
 
 Keep is cli.Cli { keep as "--keep PAGES" }
+
+Trim is cli.Cli { keep as "--keep PAGES" }
 
 Create is cli.Cli { page_size as "--page-size BYTES" }
 
@@ -115,7 +122,7 @@ fn map(path: Path, options: Measure) {
   })
 }
 
-fn defragment(path: Path, measure: Measure, pace: Pace) {
+fn defragment(path: Path, measure: Measure, pace: Pace, options: Trim) {
   // A run makes no more writes than its budget, and has no other way to change the file's pages.
   claim if pace.budget is some(limit) { io.File.write_at.calls.size <= limit }
   claim never uses files except [
@@ -134,6 +141,14 @@ fn defragment(path: Path, measure: Measure, pace: Pace) {
   print_survey("before", maintenance.survey(), page_size)
 
   ending = maintenance.finish(() => { _ = tasks.sleep(pace.pause) })
+  if options.trim {
+    var trimming = maintenance.into_trim(options.keep else 0)
+    last_ending = trimming.finish_run(ending, () => { _ = tasks.sleep(pace.pause) })
+    print_survey("after", Survey(trimming.outline(), measure.goal(page_size)), page_size)
+    Console.print(report.legend + report.given_back(trimming.pages_cut, page_size))
+    return Console.print(report.outcome(last_ending, trimming.steps, trimming.budget))
+  }
+
   print_survey("after", maintenance.survey(), page_size)
   Console.print(report.legend + report.outcome(ending, maintenance.steps, maintenance.budget))
 }
@@ -183,7 +198,7 @@ fn run(command: Command) {
     :scan(file) => scan(file.path())
     :check(file) => check(file.path())
     :map(file, options) => map(file.path(), options)
-    :defrag(file, measure, pace) => defragment(file.path(), measure, pace)
+    :defrag(file, measure, pace, options) => defragment(file.path(), measure, pace, options)
     :shrink(file, pace, options) => shrink_file(file.path(), pace, options.keep)
   }
 }

@@ -498,3 +498,89 @@ test "edits and scans get their turn while two shrinks and a run are under way" 
     })
   })
 }
+
+test "a run with --trim has one report, which says what it gave back" with scenarios {
+  with_tree(0, () => {
+    rows = List.filled_by(40, at => "{((at + 1) * 17 % 41).zero_pad(3)}\t{(at + 1).zero_pad(30)}\n")
+    expect output_of("apply t", rows.map(row => "put\t{row}").join("")) == ""
+    for options in ["--keep 1", "--keep 0", "--trim --keep -1"] {
+      result = run_command("defrag t {options}")
+      expect result.exit_code == 2 and result.stdout == "" and result.stderr.contains("--keep")
+    }
+
+    scattered =
+      "7 jumps in a full scan of 8 leaves, 74% full; 0 of 10 pages free\n       0  ++antgwjqd\n"
+    ordered = "0 jumps in a full scan of 7 leaves, 84% full"
+    one_free = "{ordered}; 1 of 10 pages free\n       0  +ADHLOSW+.\n"
+    none_free = "{ordered}; 0 of 9 pages free\n       0  +ADHLOSW+\n"
+    expect output_of("defrag t --trim --budget 0")
+      == "before: {scattered}after: {scattered}{report.legend}gave back 0 pages (0 bytes)\n"
+        + "wrote 0 pages of 0 allowed in 0 steps; stopped, as the next step would write 8\n"
+    expect output_of("defrag t --trim --keep 1")
+      == "before: {scattered}after: {one_free}{report.legend}gave back 1 page (256 bytes)\n"
+        + "wrote 22 pages in 2 steps; finished\n"
+    expect output_of("defrag t --trim")
+      == "before: {one_free}after: {none_free}{report.legend}gave back 1 page (256 bytes)\n"
+        + "wrote 3 pages in 1 step; finished\n"
+    expect output_of("defrag t --trim")
+      == "before: {none_free}after: {none_free}{report.legend}gave back 0 pages (0 bytes)\n"
+        + "wrote 0 pages in 0 steps; finished\n"
+    expect output_of("scan t") == rows.sorted().join("")
+    expect read_file_bytes("t")?.size == 9 * 256
+  })
+}
+
+test "a trim moves the root, but not leaves that are in order and full enough" with scenarios {
+  scenarios.run(main, autostart: false, () => {
+    _ = samples.laid_out([Block { first_page: 6, rows: List.filled(4, 10) }])
+    expect output_of("defrag tree --trim --fill 100") == """
+      before: 0 jumps in a full scan of 4 leaves, 96% full; 5 of 11 pages free
+             0  +.....AGNT+
+      after: 0 jumps in a full scan of 4 leaves, 96% full; 4 of 10 pages free
+             0  ++....AGNT
+      {report.legend}gave back 1 page (256 bytes)
+      wrote 4 pages in 1 step; finished
+
+      """
+    expect output_of("defrag tree --trim --fill 100").ends_with(" in 0 steps; finished\n")
+  })
+}
+
+// As before, six scattered leaves are in three holes of two pages. The file's first page is free.
+test "a run that found no room still trims, and still says so" with scenarios {
+  scenarios.run(main, autostart: false, () => {
+    settled = [2, 8, 16, 24, 32].map(first_page => Block { first_page, rows: List.filled(6, 10) })
+    scattered = [14, 22, 30, 15, 23, 31].map(first_page => Block { first_page, rows: [10] })
+    _ = samples.laid_out(settled[..1] + scattered + settled[1..])
+    expect output_of("defrag tree --fill 100 --range 6 --spare 1 --trim").ends_with("""
+      gave back 1 page (256 bytes)
+      wrote 4 pages in 1 step; finished, but found no room for 1 range
+
+      """)
+  })
+}
+
+test "a trim has only what the repacking has left of the budget" with scenarios {
+  with_tree(60, () => {
+    expect output_of("defrag t --trim --budget 37").ends_with("""
+      gave back 0 pages (0 bytes)
+      wrote 34 pages of 37 allowed in 1 step; stopped, as the next step would write 4
+
+      """)
+    expect output_of("defrag t --trim --budget 4").ends_with("""
+      gave back 5 pages (1,280 bytes)
+      wrote 4 pages of 4 allowed in 1 step; finished
+
+      """)
+  })
+}
+
+// The budget would cover moving the root, which is the file's last page.
+test "a run that stops in its repacking gives nothing back" with scenarios {
+  with_free_pages(() => {
+    bytes = read_file_bytes("tree")
+    printed = output_of("defrag tree --trim --budget 4")
+    expect printed.contains("gave back 0 pages") and printed.contains("in 0 steps; stopped")
+    expect read_file_bytes("tree") == bytes
+  })
+}
