@@ -584,3 +584,43 @@ test "a run that stops in its repacking gives nothing back" with scenarios {
     expect read_file_bytes("tree") == bytes
   })
 }
+
+test "whatever fails in a run with --trim, the rows are the same, and the next one trims"
+    with scenarios {
+  with_tree(30, () => {
+    rows = output_of("scan t")
+    if each(true, false) { _ = output_of("defrag t") }
+    simulate(() => { _ = run_command("defrag t --trim") })
+    expect output_of("scan t") == rows
+
+    expect output_of("defrag t --trim").ends_with("; finished\n")
+    expect output_of("map t").contains("; 0 of 10 pages free")
+    expect read_file_bytes("t")?.size == 10 * 256
+    expect output_of("put t new row") == ""
+    main_host().power_loss()
+    expect output_of("scan t") == rows + "new\trow\n"
+  })
+}
+
+// The last leaf has room for the new rows, so there's nothing to repack, whoever goes first.
+test "edits and scans get their turn while two runs with --trim are under way" with scenarios {
+  scenarios.run(main, autostart: false, () => {
+    _ = samples.laid_out([Block { first_page: 9, rows: List.filled(59, 10) + [8] }])
+    rows = output_of("scan tree")
+    simulate(only: [], () => {
+      runs =
+        [0, 1].map(keep => start_command("defrag tree --trim --keep {keep} --spare 1 --pause 1s"))
+      var added = ""
+      for i in 0..3 {
+        expect output_of("put tree new{i} row") == ""
+        added += "new{i}\trow\n"
+        expect output_of("scan tree") == rows + added
+        wait(1s)
+      }
+
+      for process in runs { expect process.wait_for_exit(1h) == 0 }
+      expect output_of("scan tree") == rows + added
+      expect read_file_bytes("tree")?.size == 69 * 256
+    })
+  })
+}

@@ -2,6 +2,7 @@ import io
 import random
 import system { FakeDisk }
 import ./defrag { Run }
+import ./journal
 import ./page { Child, Row }
 import ./samples { Block, Model, scan }
 import ./survey { Goal, Survey }
@@ -239,8 +240,12 @@ fn shrink_among(
   edit model: Model,
   meddle: fn(edit Model),
 ) -> Size {
-  var other_writes = Disk.write_at.calls.size, page_count = outline_now().page_count, pages_cut = 0
-  var shrink = settings.start(limit)
+  finish_among(settings.start(limit), edit model, meddle)
+}
+
+fn finish_among(take shrink: Shrink, edit model: Model, meddle: fn(edit Model)) -> Size {
+  var other_writes = Disk.write_at.calls.size, page_count = shrink.outline().page_count
+  var pages_cut = 0
   _ = shrink.finish(() => {
     expect scan() == model.scan() and outline_now().page_count <= page_count
     pages_cut += page_count - outline_now().page_count
@@ -592,4 +597,129 @@ test "a trim leaves a stopped shrink's slide for the next shrink" {
   expect outline_now().page_count == page_count - 1 and tree.open("tree", :read).gap == gap
   expect checked_shrink(Settings {}, none, model) == :finished
   expect count_jumps(outline_now()) == 0
+}
+
+// The edits may settle leaves that the trim had planned to move.
+test "a trim among edits, runs and shrinks loses nothing, and moves no settled leaf" (
+  seed: u32,
+  trimming: Trimming,
+  budget: u8?,
+) {
+  var rng = random.new(seed), model = any_tree(edit rng), last = outline_now()
+  _ = finish_among(trimming.start(budget.map(pages => Size(pages))), edit model, (edit rows) => {
+    (now, settled) = (outline_now(), settled_pages(last, trimming.goal()))
+    if now.page_count < last.page_count { expect free_pages(now) >= trimming.settings.keep }
+    for at, leaf in last.leaves {
+      if settled.has(leaf.page) { expect now.leaves[at] == leaf }
+    }
+
+    match rng.below(6) {
+      0 => rows.edit_randomly(edit rng, 300, rng.below(30), rng.below(30))
+      1 => purge(edit rows, edit rng, rng.below(30))
+      2 => _ = trimming_run(trimming, rng.below(60), () => {})
+      3 => _ = Settings { keep: rng.below(5) }.start(rng.below(30)).finish(() => {})
+      else => rows.edit_randomly(edit rng, 300, 1)
+    }
+
+    last = outline_now()
+  })
+
+  expect checked_trim(trimming, none, model) == :finished
+}
+
+// Three leaves at the file's end fit in no hole, so the trim moves the lone leaf that's before
+// them. Each pause puts that leaf back, as an edit that fills its page and frees another would.
+test "a trim ends, even if edits keep blocking its way" {
+  var model = samples.laid_out([
+    Block { first_page: 3, rows: [10, 10, 10, 10] },
+    Block { first_page: 8, rows: [2, 2, 2] },
+    Block { first_page: 7, rows: [2] },
+  ])
+
+  var pauses = 0
+  _ = finish_among(
+    Trimming { settings: Settings { spare: 1 } }.start(none),
+    edit model,
+    (edit _rows) => {
+      pauses += 1
+      expect pauses <= 5
+      var opened = tree.open("tree", :write), unlimited = Budget(none)
+      from = opened.outline().leaves[7].page
+      if from != 7 { relocate(edit opened, [Move { from, to: 7 }]) }
+      opened.commit(edit unlimited)
+    },
+  )
+
+  expect pauses > 1 and outline_now().page_count == 11
+  expect checked_trim(Trimming {}, none, model) == :finished and outline_now().page_count == 10
+}
+
+// Each run may have to undo the last one's commit, out of its own budget.
+test "runs that are cut short as they trim keep the rows, and a later trim finishes the job" (
+  seed: u32,
+  trimming: Trimming,
+  fault: Fault,
+) {
+  var rng = random.new(seed), model = any_tree(edit rng)
+  if rng.below(2) == 0 {
+    _ = trimming.start_run(none).finish(() => {})
+  }
+
+  for _ in 0..8 {
+    (before, limit, writes_before) = (outline_now(), rng.below(60), Disk.write_at.calls.size)
+    match fault {
+      :power_cut => Disk.power_loss_after = rng.below(30)
+      :failed_change => Disk.failing_changes = [rng.below(30)]
+    }
+
+    _ = trimming.start(limit).finish(() => {}) catch io.Error(_) {}
+    Disk.failing_changes = []
+    if fault == :power_cut { Disk.restart(rng.below(1000)) }
+
+    expect Disk.write_at.calls.size - writes_before <= limit and scan() == model.scan()
+    expect count_jumps(outline_now()) <= count_jumps(before)
+  }
+
+  expect checked_trim(trimming, none, model) == :finished
+  expect Fs.files["tree"].size == outline_now().page_count * 256
+}
+
+test "a trim never makes an old copy of a page pass for a good one" (
+  seed: u32,
+  trimming: Trimming,
+) {
+  var rng = random.new(seed), model = purged_tree(edit rng)
+  earlier = copy Fs.files["tree"]
+  model.edit_randomly(edit rng, 300, 30, 200)
+
+  at = 256 * (1 + rng.below(earlier.size / 256 - 1))
+  io.open_to_write("tree").write_at(at, earlier[at..at + 256])
+  was_reported = is_reported_damaged()
+  _ = trimming.start(none).finish(() => {}) catch page.Damage(_) { expect was_reported }
+  expect is_reported_damaged() == was_reported
+}
+
+// The edit fails at each of its changes to the disk in turn.
+test "with nothing to give back, a trim leaves a whole journal, and cuts off anything less" {
+  model = samples.laid_out([Block { first_page: 1, rows: [10, 10, 10, 8] }])
+  good = copy Fs.files["tree"]
+  var journals = 0
+  for change in 0..12 {
+    io.save("tree", good)
+    var opened = tree.open("tree", :write), unlimited = Budget(none)
+    opened.delete(model.scan()[37].key)
+    Disk.failing_changes = [change]
+    _ = opened.commit(edit unlimited) catch io.Error(_) {}
+    Disk.failing_changes = []
+    _ = take opened
+
+    (bytes, rows, writes_before) = (copy Fs.files["tree"], scan(), Disk.write_at.calls.size)
+    has_journal = not journal.read(io.open("tree")).is_empty()
+    journals += Int(has_journal)
+    expect trimming_run(Trimming {}, none, () => {}) == (:finished, 0)
+    expect Disk.write_at.calls.size == writes_before and scan() == rows
+    expect Fs.files["tree"] == if has_journal { bytes[..] } else { bytes[..good.size] }
+  }
+
+  expect journals > 0
 }
