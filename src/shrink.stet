@@ -1,6 +1,7 @@
 // A shrink. It moves pages toward the front of the file, one committed step at a time, and each
 // step cuts off the free pages that are then at the end. A run's trim is a shrink that leaves
 // settled leaves alone.
+import io
 import ./budget { Budget, OverBudget, pays_for_writes }
 import ./compaction { Layout, Move }
 import ./defrag { Ending, Spare }
@@ -50,6 +51,13 @@ pub fn Shrink.outline(self) -> Outline { @tree.outline() }
 
 // Trims the file if a run's repacking has finished, and returns how the whole run ends.
 pub fn Shrink.finish_run<E>(edit self, repacking: Ending, pause: fn() fails E) -> Ending {
+  claim pays_for_writes(old @budget, @budget)
+
+  // A run that stopped in its repacking gives nothing back.
+  claim if repacking is :over_budget(_) {
+    io.File.write_at never called and io.File.resize never called
+  }
+
   if repacking is :over_budget(_) { return repacking }
 
   trimming = @finish(pause)
@@ -82,9 +90,22 @@ pub fn Shrink.finish<E>(edit self, pause: fn() fails E) -> Ending {
 fn Shrink.make_pass<E>(edit self, edit pass: Pass, pause: fn() fails E) {
   claim pays_for_writes(old @budget, @budget)
 
+  // A trim's moves are planned for it, from the latest survey.
+  claim before Shrink.move(_, _, moves, _, _) {
+    if old @goal is some(goal) {
+      last trim.moves(surveyed, _, _) returned planned
+        and moves == planned
+        and surveyed.goal == goal
+        and last Shrink.outline returned found
+        and surveyed.outline == found
+    }
+  }
+
   var outline = @outline()
   loop {
     invariant pays_for_writes(old @budget, @budget)
+    invariant @goal == old @goal
+    invariant last Shrink.outline returned found and outline == found
 
     layout = Layout(outline, @keep)
     moves = if @goal is some(goal) {

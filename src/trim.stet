@@ -11,6 +11,12 @@ import ./survey { Survey, is_jump }
 type Mark = free | starts_piece | continues_piece
 
 fn mark_pages(outline: Outline) -> List<Mark> {
+  claim every at in 1..outline.leaves.size {
+    if outline.leaves[at].page == outline.leaves[at - 1].page + 1 {
+      result.get(outline.leaves[at].page) == :continues_piece
+    }
+  }
+
   var marks = List.filled(outline.page_count, Mark.free)
   marks[0] = :starts_piece
   for number in outline.branches { marks[number] = :starts_piece }
@@ -24,6 +30,10 @@ fn mark_pages(outline: Outline) -> List<Mark> {
 
 // The first page that lies past the header and every settled leaf.
 fn past_settled(surveyed: Survey) -> PageNumber {
+  claim every at, leaf in surveyed.outline.leaves {
+    if surveyed.is_settled[at] { leaf.page < result }
+  }
+
   var first = 1
   for at, leaf in surveyed.outline.leaves {
     if surveyed.is_settled[at] { first = max(first, leaf.page + 1) }
@@ -32,15 +42,44 @@ fn past_settled(surveyed: Survey) -> PageNumber {
   first
 }
 
+// The move takes whole pieces, which lie from `first_movable` on.
+spec fn is_whole(move: Move, marks: [Mark], first_movable: Int) -> Bool {
+  move.from >= first_movable
+    and marks.get(move.from) != :continues_piece
+    and marks.get(move.from + move.size) != :continues_piece
+}
+
 // Moves the file's last pieces to the first holes that fit them, until it could end at `end` or
 // meets a piece that has to stay, as one of more than `longest` pages does. If none fits in a hole,
 // they close up instead. Either may make room for more, so the caller asks again afterward.
 pub fn moves(surveyed: Survey, end: Size, longest: Size) -> List<Move> {
+  spec leaves = surveyed.outline.leaves
+
+  // It takes only what lies past every settled leaf, and only toward the front.
+  claim every move in result {
+    move.to < move.from and every at, leaf in leaves {
+      if surveyed.is_settled[at] { leaf.page < move.from }
+    }
+  }
+
+  // No move starts or ends between two leaves that follow one another.
+  claim every move in result {
+    every at in 1..leaves.size {
+      if leaves[at].page == leaves[at - 1].page + 1 {
+        leaves[at].page != move.from and leaves[at].page != move.from + move.size
+      }
+    }
+  }
+
   marks = mark_pages(surveyed.outline)
   first_movable = past_settled(surveyed)
   var room = Room { is_free: marks.map(mark => mark == :free) }
   var fills = List<Move>(), unplaced = List<Move>(), unplaced_pages = 0, top = marks.size
   while top + unplaced_pages > end {
+    invariant marks.get(top) != :continues_piece
+    invariant every move in fills { move.to < move.from and is_whole(move, marks, first_movable) }
+    invariant every move in unplaced { is_whole(move, marks, first_movable) }
+
     if marks[top - 1] == :free {
       top -= 1
       continue
@@ -66,6 +105,11 @@ pub fn moves(surveyed: Survey, end: Size, longest: Size) -> List<Move> {
 
 // Puts pieces, which are in the file's order, side by side from `start` on.
 fn close_up(pieces: [Move], start: PageNumber) -> List<Move> {
+  claim every move in result {
+    move.to < move.from
+      and any piece in pieces { piece.from == move.from and piece.size == move.size }
+  }
+
   var closing = List<Move>(), to = start
   for piece in pieces {
     if to < piece.from { closing.push(Move { ..piece, to }) }
@@ -81,6 +125,8 @@ type Room { is_free: List<Bool>, searched: Map<Size, PageNumber> = Map() }
 
 // Takes the first `size` free pages in a row.
 fn Room.take_first(edit self, size: Size, below: PageNumber) -> PageNumber? {
+  claim if result is some(found) { found + size <= below }
+
   edit first = @searched.get_or_insert(size, 0)
   for number in first..below {
     if not @is_free[number] {
