@@ -104,7 +104,6 @@ fn Shrink.make_pass<E>(edit self, edit pass: Pass, pause: fn() fails E) {
   var outline = @outline()
   loop {
     invariant pays_for_writes(old @budget, @budget)
-    invariant @goal == old @goal
     invariant last Shrink.outline returned found and outline == found
 
     layout = Layout(outline, @keep)

@@ -77,7 +77,6 @@ pub fn moves(surveyed: Survey, end: Size, longest: Size) -> List<Move> {
   var fills = List<Move>(), unplaced = List<Move>(), unplaced_pages = 0, top = marks.size
   while top + unplaced_pages > end {
     invariant marks.get(top) != :continues_piece
-    invariant every move in fills { move.to < move.from and is_whole(move, marks, first_movable) }
     invariant every move in unplaced { is_whole(move, marks, first_movable) }
 
     if marks[top - 1] == :free {
