@@ -69,8 +69,8 @@ adds, so the rules for runs cover it too.
 - A trim moves leaves that aren't settled, as well as branches, but never parts two that follow one
   another. Up to `--range` or `--spare` of those, whichever is more, go in one step, which the budget has
   to cover. More than that, or any that follow a settled leaf or lead up to one, stay where they are.
-- A trim among edits goes back once, as a shrink does. It also counts a turn in which it cut nothing as
-  the end of a pass, so it may say "finished" and leave pages to the next.
+- A trim among edits goes back once, as a shrink does. If they twice come while it's only clearing the
+  way for leaves that fit in no hole, it says "finished" too, and leaves the rest to the next.
 - A trim doesn't carry on a stopped shrink's slide, and leaves its place in the header for the next shrink.
 - With nothing to give back, a shrink or a trim writes nothing, so a killed commit's whole journal stays
   until the next commit. Anything else past the last page is cut off, and isn't counted as given back.
