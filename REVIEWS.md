@@ -70,3 +70,71 @@ README.md or NOTES.md names each of these. I tried them, and they could hurt.
 - A file that's cut short, copied over or renamed over during a run, reached by a link, or at its size
   limit. Closed and full outputs, a scan piped into `apply` or appended to its own file, and extreme options.
 - I didn't try power cuts, and found no file on which a run stops for the limit on jumps and then trims.
+
+## 2027-01-07, at 8f1b0de (a second look at the same code)
+
+Two more bugs. Neither loses a row. The two above are still open.
+
+### 1. Beside a loader that appends in the middle of the keys, a run doesn't end
+
+    leaforder create t
+    awk 'BEGIN { for (i = 1; i <= 5000; i++)
+      printf "put\t%s/%05d\t%080d\n", i % 2 ? "log" : "user", i * i * i % 99989, i }' | leaforder apply t
+    timeout 60 leaforder defrag t & run=$!
+    n=100000000; while kill -0 $run 2> /dev/null; do
+      seq $n $((n + 1999)) | awk '{ printf "put\tlog/x%s\t%080d\n", $1, $1 }' | leaforder apply t
+      n=$((n + 2000))
+    done
+
+**Right answer:** it finishes in about 9 steps. NOTES.md says "A run that sees edits goes through its
+ranges once, and leaves what they scattered to the next", and README.md that "Edits in every pause
+don't make a run more than three times the work". The new `log/` keys only sort before the `user/` ones,
+as they would for any table or tenant but the last.
+
+**What it did:** it was still writing when I killed it, on a tree that had 165 leaves when it began.
+Given `--budget 100000`, it spent all of that, in 1,271 steps. With a longer pause, a slow loader is enough.
+
+| Rows added meanwhile | Default options, 2,000 rows a batch | `--pause 1s`, 1,000 rows a second |
+|-|-|-|
+| none | 0.1 s, 334 writes | 9 s, 334 writes |
+| `zlog/x…`, past the last key | 0.2 s, 484 writes | 9 s, 491 writes |
+| `log/x…` | killed after 60 s | killed after 300 s |
+
+### 2. With very long keys, a run can grow the file by thousands of pages, for good
+
+    leaforder create k
+    seq 50000 -1 1 | awk '{ printf "put\t%01000d\t\n", $1 }' | leaforder apply k
+    leaforder defrag k --trim
+
+**Right answer:** about 25,003 pages, which held these rows in the same number of leaves. By rule 5, the
+file "grows by only a few spare pages beyond what the rows need". README.md allows for "one step's new
+branches" with long keys, but this growth is in proportion to the file.
+
+**What it did:** it added 2,064 pages (8%), and a `shrink` afterward gave back none.
+
+    before: 16,666 jumps in a full scan of 16,667 leaves, 73% full; 0 of 25,003 pages free
+    after: 0 jumps in a full scan of 16,667 leaves, 73% full; 0 of 27,067 pages free
+
+It's narrow. I saw it with keys of 900 and 1,000 bytes put in falling order, but not with keys of up to
+800 bytes, or in random order.
+
+### For the owner to decide
+The notes allow both of these, but they could hurt.
+
+- **Scans that overlap keep edits out.** Beside two loops of `scan` on a million rows, each scan taking
+  0.25 s, one `put` was still waiting after 60 s. Beside one loop it took 0.1 s. Later scans go ahead of it.
+- **On a file with an old copy of its header, a `put` cuts off live pages.** Put rows 1 to 1,000 in order,
+  save page 0, put rows 1,001 to 5,000, and write the saved page back. `check` reports damage, but all the
+  rows are still there, and the right header brings them back. `put t 00001 x` then exits with 0, and
+  cuts the file from 219 pages to 45. That loses about 4,000 rows for good.
+
+### What I tried, with nothing else found
+- 31,000 power cuts in batches, runs, trims and shrinks. I replayed the built program's writes with any
+  unsynced sectors and cuts lost, also during recovery, and checked the rows before and after another run.
+- A 4.9 GB file of 65536-byte pages, with an `apply` killed once its 4.9 GB journal was written.
+- 3,400 histories of plain runs after rising, falling, clustered and purged keys, with mixed row sizes,
+  options and budgets. I checked the rows, the limit on jumps, and that repeated runs never go in a circle.
+- 80 nights each of a log, a queue, 40 tenants, falling keys and random keys, with and without a budget and
+  `--trim`. Times with the smallest and largest pages and keys. A shrink beside a loader, and how long a
+  `put` waits during a run (0.2 s at most).
+- Keys that aren't UTF-8 or that look like options, and a pipe, a folder or a device as the file.
