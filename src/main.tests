@@ -138,6 +138,28 @@ test "an old branch that leads to a leaf which a batch has changed is reported" 
   })
 }
 
+fn puts_in_order(first: Int, last: Int) -> Text {
+  List
+    .filled_by(last + 1 - first, at => "put\t{(first + at).zero_pad(5)}\t{"v".repeat(80)}\n")
+    .join("")
+}
+
+test "an edit reports an old header, and leaves the rows that lie past its end" with scenarios {
+  with_tree(0, page_size: 4096, () => {
+    expect output_of("apply t", puts_in_order(1, 1000)) == ""
+    earlier = read_file_bytes("t") else panic("the tree was created")
+    expect output_of("apply t", puts_in_order(1001, 5000)) == ""
+    good = read_file_bytes("t") else panic("the tree was created")
+    bytes = earlier[..4096] + good[4096..]
+    write_file("t", bytes)
+
+    for command in ["check t", "put t 00001 x", "delete t 00001", "apply t"] {
+      expect run_command(command, "put\t00001\tx\n") == refusal(3, "page 1 is damaged")
+      expect read_file_bytes("t") == bytes
+    }
+  })
+}
+
 test "whatever fails, a batch of edits happens completely or not at all" with scenarios {
   with_tree(12, () => check_all_or_nothing("apply t", scrambled_puts(30, "new"), reads: ["scan t"]))
 }
