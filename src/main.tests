@@ -160,6 +160,48 @@ test "an edit reports an old header, and leaves the rows that lie past its end" 
   })
 }
 
+// Makes some edits, and perhaps a run, which moves pages and leaves old copies of them behind.
+fn use_tree(edit model: samples.Model, edit rng: random.Rng) {
+  model.edit_randomly(edit rng, 300, rng.below(120), rng.below(2) * rng.below(200))
+  if rng.below(2) == 0 {
+    _ = output_of("defrag tree --range 4 --spare {1 + rng.below(9)} --budget {rng.below(300)}")
+  }
+}
+
+test "no command changes a file that has outgrown an old header, if `check` finds damage" (
+  seed: u32,
+) with scenarios {
+  scenarios.run(main, autostart: false, () => {
+    var rng = random.new(seed), model = samples.Model {}
+    tree.create("tree", 256)
+    use_tree(edit model, edit rng)
+    earlier = read_file_bytes("tree") else panic("the tree was created")
+    use_tree(edit model, edit rng)
+    good = read_file_bytes("tree") else panic("the tree was created")
+    grown = tree.open("tree", :read).outline()
+    last_page = (grown.branches + grown.leaves.map(leaf => leaf.page)).max() else 0
+
+    // A kill may have left part of a journal too.
+    bytes = earlier[..256] + good[256..] + List.filled(rng.below(2) * rng.below(600), u8(1))
+    write_file("tree", bytes)
+    checked = run_command("check tree")
+    if last_page < earlier.size / 256 or checked.exit_code == 0 { return }
+
+    key = samples.key_of(rng.below(300)).utf8_lossy()
+    for command in [
+      "put tree {key} x",
+      "delete tree {key}",
+      "apply tree",
+      "defrag tree --trim",
+      "shrink tree",
+    ] {
+      result = run_command(command)
+      expect result.exit_code == 3 and result.stderr == checked.stderr
+      expect read_file_bytes("tree") == bytes
+    }
+  })
+}
+
 test "whatever fails, a batch of edits happens completely or not at all" with scenarios {
   with_tree(12, () => check_all_or_nothing("apply t", scrambled_puts(30, "new"), reads: ["scan t"]))
 }
