@@ -25,7 +25,8 @@ adds, so the rules for runs cover it too.
    reach the size that one would, with no more jumps than the first found.
 7. A damaged page is reported, and never shown as rows or made to pass for good, with two limits. An old
    copy of a page that fits its place in the tree may go unseen. And a journal with a wrong checksum is
-   ignored, so half of the commit that it belonged to may pass for good.
+   ignored, so half of the commit that it belonged to may pass for good. No command cuts off or writes
+   over a page that the tree still points to, just because an old header says that the file is shorter.
 8. If no edits come between its steps, a run never leaves more jumps than it found, beyond one for
    each leaf by which it changes the number of leaves, and an allowance of 5. That holds
    after every step too, except in a run with no budget and nothing settled, which ends with no jumps.
@@ -77,6 +78,8 @@ adds, so the rules for runs cover it too.
 - While a commit is under way, or after it's killed, its journal makes the file longer. Readers see
   past it, and the next commit removes it. If that's too much for a budget, the run or the shrink
   stops and says how many pages it needs.
+- If a file is longer than its header says, a command that could change it first reads every branch. If
+  a good page lies past the end, with no whole journal, it reads every leaf too. Damage in any stops it.
 - Commands wait for the file's lock with no time limit, and say so after ten seconds. A scan holds it
   until all its output is taken, so feed edits from a scan to `apply`, which reads its input first,
   and not to `put`.

@@ -167,6 +167,23 @@ pub fn Pager.commit(
   @unfinished = Map()
 }
 
+// Says whether there's anything past the header's last page. The next commit would cut it off.
+pub fn Pager.has_leftovers(self) -> Bool { @file.size() > @header.page_count * @header.page_size }
+
+// Says whether that includes a good leaf or branch, with no journal to account for it.
+pub fn Pager.has_stray_node(self) -> Bool {
+  if not @unfinished.is_empty() { return false }
+
+  page_size = @header.page_size
+  for number in @header.page_count..@file.size() / page_size {
+    image = @file.read_exact(number * page_size, page_size) else fail Damage.bad_page(number)
+    _ = page.decode_node(number, page_size, image) catch Damage(_) { continue }
+    return true
+  }
+
+  false
+}
+
 // A kill can leave pages that a commit had yet to cut off, or part of a journal. This cuts those
 // off, and writes nothing. So it leaves a whole journal, which only writes could undo.
 pub fn Pager.cut_leftovers(self) {

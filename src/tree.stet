@@ -42,8 +42,23 @@ pub fn create(path: Path, page_size: PageSize) {
 
 pub fn open(path: Path, access: Access) -> Tree {
   opened = pager.open(path, access)
+  if access == :write { check_header(opened) }
+
   header = opened.header
   Tree { root: header.root, bookmark: header.bookmark, gap: header.gap, pager: opened }
+}
+
+// A file is longer than its header says after a kill, and also if the header is an old copy. Only
+// the tree can tell which, so it has to be sound before the rest is cut off. An old header may name
+// an old copy of the root, which only the leaves give away, so they're read too if rows are at
+// stake.
+fn check_header(opened: Pager) {
+  if not opened.has_leftovers() { return }
+
+  found = outline.read(opened)
+  if opened.has_stray_node() {
+    found.scan(opened, _ => {})
+  }
 }
 
 pub fn Tree.page_size(self) -> PageSize { @pager.header.page_size }
@@ -132,6 +147,7 @@ pub fn Tree.give_way<E>(edit self, wait: fn() fails E) -> Bool {
   @pager.unlock()
   wait()
   was_changed = @pager.relock()
+  check_header(@pager)
   if was_changed { @discard() }
   was_changed
 }
