@@ -621,3 +621,63 @@ test "among edits, a run's work and each wait for it stay in proportion" (
   expect among_edits.sum() <= 3 * alone.sum()
   expect among_edits.all(work => work <= 3 * (alone.max() else 0))
 }
+
+fn row_of(key: Str) -> page.Row {
+  page.Row { key: copy key.bytes, value: List.filled(15, u8('v')) }
+}
+
+// Commits these edits, and makes them in the model too.
+fn load(edit model: Model, puts: [Text], deletes: [Text] = []) {
+  var opened = tree.open("tree", :write), unlimited = Budget(none)
+  for key in puts {
+    row = row_of(key)
+    _ = model.rows.put(row.key, row.value)
+    opened.put(row)
+  }
+
+  for key in deletes {
+    _ = model.rows.remove(key.bytes)
+    opened.delete(key)
+  }
+
+  opened.commit(edit unlimited)
+}
+
+// Makes a tree of scattered rows, which are shared among these prefixes.
+fn tenants_tree(prefixes: [Text], rows: Size) -> Model {
+  var keys = List.filled_by(rows, id => "{prefixes[id % prefixes.size]}{id.zero_pad(4)}")
+  var model = Model {}, rng = random.new(1)
+  rng.shuffle(edit keys)
+  tree.create("tree", 256)
+  load(edit model, keys)
+  model
+}
+
+// Each pause appends more rows than a step places. Returns the run's pauses and writes.
+fn run_beside_loader(prefixes: [Text], loaded: [Text], rows_each: Size) -> (Size, Size) {
+  io.remove("tree")
+  var model = tenants_tree(prefixes, 1000), pauses = 0
+  var run = Settings { range: 8, spare: 6 }.start(none)
+  ending = run.finish(() => {
+    pauses += 1
+    expect pauses <= 60
+    ids = List.filled_by(rows_each, at => (pauses * rows_each + at).zero_pad(5))
+    load(edit model, loaded.flat_map(prefix => ids.map(id => "{prefix}x{id}")))
+  })
+
+  writes = run.budget.spent
+  _ = take run
+  expect ending == :finished and scan() == model.scan()
+  (pauses, writes)
+}
+
+test "a run ends about as soon beside a loader, wherever its keys sort" {
+  tables: List<Text> = ["log/", "user/"]
+  (pauses_at_end, writes_at_end) = run_beside_loader(tables, ["zlog/"], 100)
+  (pauses, writes) = run_beside_loader(tables, [each("a/", "log/")], 100)
+  expect pauses <= pauses_at_end + 2 and writes <= writes_at_end * 5 / 4
+
+  // It's the new rows that are left for the next run, and not those that come after them.
+  users = layout().filter(leaf => leaf.key.starts_with("user/"))
+  expect users.size > 50 and survey.jumps(users) <= 2
+}
