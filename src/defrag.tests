@@ -681,3 +681,75 @@ test "a run ends about as soon beside a loader, wherever its keys sort" {
   users = layout().filter(leaf => leaf.key.starts_with("user/"))
   expect users.size > 50 and survey.jumps(users) <= 2
 }
+
+// Where each pause's new rows go. A queue also deletes those of the pause before.
+type Loader = rising | falling | queue | anywhere | just_ahead
+
+// Returns the keys that arrive in one pause. `spots` are the old keys that they follow.
+fn Loader.keys(self, spots: [Text], pause: Size, count: Size, edit rng: random.Rng) -> List<Text> {
+  found = tree.open("tree", :read).outline()
+  ahead =
+    found.leaves.get((found.leaves.find_where(leaf => leaf.page == found.bookmark) else 0) + 1)
+  List.filled_by(count, at => {
+    (spot, id) = (spots[at % spots.size], pause * count + at)
+    match self {
+      :rising | :queue => "{spot}x{id.zero_pad(6)}"
+      :falling => "{spot}x{999_999 - id}"
+      :anywhere => "{rng.below(200).zero_pad(4)}x{id.zero_pad(6)}"
+      :just_ahead => "{(ahead?.key else []).first_items(4).utf8_lossy()}x{id.zero_pad(6)}"
+    }
+  })
+}
+
+// Makes a run and its trim, and returns the pages that they wrote.
+fn writes_with_trim<E>(take run: Run, pause: fn() fails E) -> Size {
+  repacking = run.finish(pause)
+  var trimming = run.into_trim(0)
+  _ = trimming.finish_run(repacking, pause)
+  trimming.budget.spent
+}
+
+test "a run's work stays in proportion to the tree that it began with, however rows arrive" (
+  seed: u32,
+  settings: Settings,
+  loader: Loader,
+) {
+  var rng = random.new(seed), model = tenants_tree([""], 200)
+  range = if rng.below(3) == 0 { 100_000 } else { settings.range }
+  goal = Goal(256, settings.fill, settings.slack, range)
+  bytes = copy Fs.files["tree"]
+  alone = writes_with_trim(Run(tree.open("tree", :write), goal, settings.spare, none), () => {})
+  io.save("tree", bytes)
+
+  spots = List.filled_by(1 + rng.below(1 + rng.below(8)), _ => rng.below(200).zero_pad(4))
+  count = 1 + rng.below(20 * settings.spare)
+  var pauses = 0, last_keys = List<Text>()
+
+  // The budget only ends a run that would go on for good.
+  run = Run(tree.open("tree", :write), goal, settings.spare, 10 * alone)
+  writes = writes_with_trim(run, () => {
+    keys = loader.keys(spots, pauses, count, edit rng)
+    load(edit model, keys, if loader == :queue { last_keys[..] } else { [] })
+    (pauses, last_keys) = (pauses + 1, keys)
+  })
+
+  expect writes <= 5 * alone and scan() == model.scan()
+}
+
+// The last step of the repacking has been made by the time the rows arrive.
+test "a trim's work stays in proportion too, after a load and a purge" {
+  var model = tenants_tree([""], 100), rng = random.new(1)
+  var keys = List.filled_by(3000, id => "x{id.zero_pad(4)}"), pauses = 0
+  purged = copy keys[..1500]
+  rng.shuffle(edit keys)
+
+  pages = pages_in_use()
+  writes = writes_with_trim(Run(tree.open("tree", :write), Goal(256, 90, 10, 4), 100, none), () => {
+    pauses += 1
+    if pauses > 1 { return }
+    load(edit model, keys)
+    load(edit model, [], purged)
+  })
+
+  expect writes <= 5 * pages and scan() == model.scan()
+}
