@@ -36,6 +36,8 @@ adds, so the rules for runs cover it too.
 10. With no edits, a run that finishes with `--trim` leaves no more jumps, and no longer a file, than it
     would without. A trim gives nothing back that would leave fewer free pages than `--keep`, and a run
     that stops before its repacking has finished gives nothing back at all.
+11. A run's work stays in proportion to the tree that it began with, whatever its options, and wherever
+    and however fast rows arrive.
 
 ## Other rules
 - `--range` is the least length of an ordered range. A shorter stretch may be moved with its
@@ -59,6 +61,11 @@ adds, so the rules for runs cover it too.
 - If a run stops before it has placed `--range` leaves of a range, the next run continues there first,
   even if the rest of the range is in order or would gain nothing by itself.
 - A run that sees edits goes through its ranges once, and leaves what they scattered to the next.
+- Where edits have made more than eight leaves of one, a run passes over those, old rows and all. It
+  repacks other new rows with the rest, until it has placed twice the bytes that the tree had. Then it says
+  "finished", and leaves the rest to the next.
+- If edits leave the tree with more leaves than twice the pages that the run began with and added, its
+  trim moves nothing, and only cuts off the free pages at the end.
 - A shrink writes nothing if no more than `--keep` pages are free, and moves no leaf if only branches
   lie past the new end. With no budget and no edits, it moves no leaf twice.
 - Each step of a shrink cuts off the free pages at the file's end, but for those that `--keep` needs.

@@ -1,6 +1,7 @@
 // A run of the defragmenter. It works in passes: each surveys the tree, and goes through the ranges
 // that need work, one committed step at a time.
 import io
+import ./arrivals { Arrivals }
 import ./budget { Budget, OverBudget, pays_for_writes }
 import ./holes { Hole, Holes, marks_settled }
 import ./pacing { Pacing }
@@ -28,6 +29,7 @@ pub type Run {
   tree: Tree,
   goal: Goal,
   spare: Spare,
+  pages_at_start: Size,
   pub readonly budget: Budget,
   pub readonly steps: Size = 0,
   pub readonly added: Added = Added {},
@@ -39,24 +41,36 @@ pub type Run {
 type Pass {
   plan: Plan,
   holes: Holes,
+  arrivals: Arrivals,
   is_whole_tree: Bool,  // no leaf is settled
-  resume_from: Key?,    // the leaf that comes next in an extent that an earlier run left too short
+  resume_from: Key?,  // the leaf that comes next in an extent that an earlier run left too short
+  filled: Set<PageNumber> = Set(),  // the pages that it has placed leaves in
   ranges_without_room: Size = 0,
   saw_edits: Bool = false,
   pacing: Pacing = :each_step,
+  placed_since_pause: Size = 0,
 }
 
 type TooManyJumps {}
 
 pub fn Run.new(take tree: Tree, goal: Goal, spare: Spare, limit: Size?) -> Run {
-  Run { tree, goal, spare, budget: Budget(limit), step_size: spare }
+  Run {
+    pages_at_start: tree.page_count(),
+    tree,
+    goal,
+    spare,
+    budget: Budget(limit),
+    step_size: spare,
+  }
 }
 
 pub fn Run.survey(self) -> Survey { Survey(@tree.outline(), @goal) }
 
 // Hands the file on to a trim, which carries on the run's counts of writes and steps.
 pub fn Run.into_trim(take self, keep: Size) -> Shrink {
-  Shrink.for_run(take @tree, @goal, keep, @spare, @budget, @steps)
+  // Only edits can take the tree past this, and the trim's work mustn't grow with what they add.
+  most_leaves = 2 * (@pages_at_start + max(@added.leaves, 0))
+  Shrink.for_run(take @tree, @goal, most_leaves, keep, @spare, @budget, @steps)
 }
 
 // Calls `pause` between steps, with the file unlocked.
@@ -91,6 +105,7 @@ pub fn Run.finish<E>(edit self, pause: fn() fails E) -> Ending {
     var pass = Pass {
       plan: Plan(surveyed, @spare),
       holes: Holes(surveyed),
+      arrivals: Arrivals(surveyed.outline.leaves),
       is_whole_tree,
       resume_from: surveyed.resume_key(),
     }
@@ -127,7 +142,7 @@ fn Run.make_pass<E>(edit self, edit pass: Pass, pause: fn() fails E) {
   claim pays_for_writes(old @budget, @budget)
   claim before Run.commit_step(_, _, holes, _, _) { follows_surveys(holes, old pass.holes) }
 
-  while pass.plan.next(@budget) is some(planned) {
+  while pass.arrivals.allows_step() and pass.plan.next(@budget) is some(planned) {
     invariant pays_for_writes(old @budget, @budget)
     invariant follows_surveys(pass.holes, old pass.holes)
 
@@ -135,7 +150,7 @@ fn Run.make_pass<E>(edit self, edit pass: Pass, pause: fn() fails E) {
     leaves = @movable_leaves(edit pass, planned)
     if leaves.is_empty() { continue }
 
-    stretch = Stretch { from: leaves[0].key, last: leaves[leaves.size - 1].key }
+    stretch = stretch_of(leaves)
     candidate = @candidate(stretch, leaves, is_resumed: stretch.from == pass.resume_from)
     match placement.choose(pass.holes, candidate, @goal.range) {
       :at(first_page) => @move(edit pass, stretch, first_page, pause)
@@ -151,17 +166,25 @@ fn Run.allow_spares(edit self, edit holes: Holes) {
   holes.extend_to(max(page_count, in_use + @spare))
 }
 
-// Edits since the plan was made may have settled some of a stretch. This returns its first leaves
-// that can still be moved, and puts back what follows the next settled one.
+// Edits since the plan was made may have settled or flooded parts of a stretch. This returns the
+// first of the pieces that lie between those, and puts back the others.
 fn Run.movable_leaves(edit self, edit pass: Pass, stretch: Stretch) -> List<Child> {
   leaves = @tree.leaves_from(stretch.from, leaf => leaf.key <= stretch.last)
-  start =
-    leaves.find_where(leaf => leaf.key >= stretch.from and pass.holes.has(leaf.page)) else return []
+  pieces = leaves
+    .split_where(leaf => leaf.key < stretch.from or not pass.can_move(leaf))
+    .filter(piece => not piece.is_empty())
 
-  rest = leaves[start..]
-  count = rest.find_where(leaf => not pass.holes.has(leaf.page)) else return rest
-  pass.plan.put_back(Stretch { from: rest[count].key, last: stretch.last })
-  rest[..count]
+  first = pieces.first() else return []
+  for piece in reverse pieces[1..] { pass.plan.put_back(stretch_of(piece)) }
+  first
+}
+
+fn Pass.can_move(self, leaf: Child) -> Bool {
+  not @holes.is_settled(leaf.page) and not @arrivals.is_flooded(leaf.key)
+}
+
+fn stretch_of(leaves: [Child]) -> Stretch {
+  Stretch { from: leaves[0].key, last: leaves[leaves.size - 1].key }
 }
 
 fn Run.candidate(edit self, stretch: Stretch, leaves: [Child], is_resumed: Bool) -> Candidate {
@@ -200,19 +223,33 @@ fn Run.move<E>(
   claim if succeeds { follows_surveys(pass.holes, old pass.holes) }
 
   var rest: Stretch? = stretch, next_page = first_page
-  while rest is some(remaining) and pass.holes.starting_at(next_page) is some(hole) {
+  while pass.arrivals.allows_step()
+      and rest is some(remaining)
+      and pass.holes.starting_at(next_page) is some(hole) {
     invariant pays_for_writes(old @budget, @budget)
 
     pass.pacing.begin_step()
     progress = @commit_step(remaining, pass.holes, hole, pass.is_whole_tree)
     pass.holes.fill(next_page, progress.placed)
+    for number in next_page..next_page + progress.placed { pass.filled.add(number) }
     next_page += progress.placed
     rest = progress.rest
+    pass.arrivals.note_placed(progress.bytes)
+    pass.placed_since_pause += progress.placed
 
+    // Steps that floods cut short share a pause, or there would be one more for each flood.
+    if pass.placed_since_pause < @spare
+        and rest is none
+        and pass.arrivals.is_before_flood(stretch.last) {
+      break
+    }
+
+    pass.placed_since_pause = 0
     if pass.pacing.is_pause_due(@budget.spent) and @tree.give_way(pause) {
       noticed = Clock.monotonic()
       surveyed = @survey()
-      pass.holes = Holes(surveyed)
+      pass.holes = Holes(surveyed, pass.filled)
+      pass.arrivals.note_edits(surveyed.outline.leaves)
       pass.pacing = :catching_up(noticed, @budget.spent + surveyed.outline.branches.size)
       pass.saw_edits = true
       break

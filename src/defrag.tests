@@ -682,6 +682,19 @@ test "a run ends about as soon beside a loader, wherever its keys sort" {
   expect users.size > 50 and survey.jumps(users) <= 2
 }
 
+test "a run ends about as soon beside many loaders, and repacks what's between them" {
+  tenants = List.filled_by(20, id => "{id.zero_pad(2)}/")
+  (pauses_at_end, writes_at_end) = run_beside_loader(tenants, ["z/"], 50)
+  (pauses, writes) = run_beside_loader(tenants, tenants, 50)
+  expect pauses <= pauses_at_end + 2 and writes <= 2 * writes_at_end
+
+  // A tenant's first and last rows shared their leaves with a loader's, and are left with those.
+  for tenant in tenants {
+    middle = layout().filter(leaf => "{tenant}0200".bytes <= leaf.key[..] <= "{tenant}0800".bytes)
+    expect middle.size >= 3 and survey.jumps(middle) == 0
+  }
+}
+
 // Where each pause's new rows go. A queue also deletes those of the pause before.
 type Loader = rising | falling | queue | anywhere | just_ahead
 

@@ -27,7 +27,9 @@ pub spec fn marks_settled(is_fixed: [Bool], surveyed: Survey) -> Bool {
   }
 }
 
-pub fn Holes.new(surveyed: Survey) -> Holes {
+// `filled` has pages to leave out as well. What a pass has placed between floods may be too short
+// to be settled, and mustn't be moved out of the next piece's way.
+pub fn Holes.new(surveyed: Survey, filled: Set<PageNumber> = Set()) -> Holes {
   // No hole takes in the header or a settled leaf.
   claim every hole in result.all { hole.start > 0 }
   claim every at, leaf in surveyed.outline.leaves {
@@ -49,17 +51,12 @@ pub fn Holes.new(surveyed: Survey) -> Holes {
 
   var all = List<Hole>(), start = 1
   for number in 1..is_fixed.size {
-    if not is_fixed[number] { continue }
+    if not is_fixed[number] and not filled.has(number) { continue }
     if start < number { all.push(Hole { start, size: number - start }) }
     start = number + 1
   }
 
   Holes { all: all + [Hole { start, size: is_fixed.size - start }], is_fixed }
-}
-
-pub fn Holes.has(self, number: PageNumber) -> Bool {
-  before = @all.get(@all.partition_point(hole => hole.start <= number) - 1) else return false
-  number < before.start + before.size
 }
 
 pub fn Holes.starting_at(self, start: PageNumber) -> Hole? {

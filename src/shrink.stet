@@ -14,7 +14,8 @@ import ./trim
 
 pub type Shrink {
   tree: Tree,
-  goal: Goal? = none,  // only a trim has one, which says what's settled
+  goal: Goal? = none,         // only a trim has one, which says what's settled
+  most_leaves: Size? = none,  // and it leaves its moves to the next run if the tree outgrows this
   keep: Size,
   spare: Spare,
   pub readonly budget: Budget,
@@ -39,12 +40,13 @@ pub fn Shrink.new(take tree: Tree, keep: Size, spare: Spare, limit: Size?) -> Sh
 pub fn Shrink.for_run(
   take tree: Tree,
   goal: Goal,
+  most_leaves: Size,
   keep: Size,
   spare: Spare,
   budget: Budget,
   steps: Size,
 ) -> Shrink {
-  Shrink { tree, goal, keep, spare, budget, steps, step_size: spare }
+  Shrink { tree, goal, most_leaves, keep, spare, budget, steps, step_size: spare }
 }
 
 pub fn Shrink.outline(self) -> Outline { @tree.outline() }
@@ -93,11 +95,12 @@ fn Shrink.make_pass<E>(edit self, edit pass: Pass, pause: fn() fails E) {
   // A trim's moves are planned for it, from the latest survey.
   claim before Shrink.move(_, _, moves, _, _) {
     if old @goal is some(goal) {
-      last trim.moves(surveyed, _, _) returned planned
-        and moves == planned
-        and surveyed.goal == goal
-        and last Shrink.outline returned found
-        and surveyed.outline == found
+      moves.is_empty()
+        or (last trim.moves(surveyed, _, _) returned planned
+          and moves == planned
+          and surveyed.goal == goal
+          and last Shrink.outline returned found
+          and surveyed.outline == found)
     }
   }
 
@@ -107,7 +110,9 @@ fn Shrink.make_pass<E>(edit self, edit pass: Pass, pause: fn() fails E) {
     invariant last Shrink.outline returned found and outline == found
 
     layout = Layout(outline, @keep)
-    moves = if @goal is some(goal) {
+    moves = if @most_leaves is some(most) and outline.leaves.size > most {
+      []
+    } else if @goal is some(goal) {
       trim.moves(Survey(outline, goal), layout.end, longest: max(goal.range, @spare))
     } else {
       pass.next_moves(layout)

@@ -13,6 +13,7 @@ pub data Stretch { from: Key, last: Key }
 
 pub data Progress {
   placed: Size,               // the number of leaves that were written to consecutive pages
+  bytes: Size,                // the size of the rows in them
   sources: List<PageNumber>,  // the pages of the leaves that they replace
   rest: Stretch?,             // the leaves that remain to be placed
   added: Added,
@@ -79,6 +80,7 @@ pub fn place(
   Repacked { leaves, leftover, source_count, next_key } = pack.repack(contents, target, max_leaves)
   outgoing = entries[..source_count]
   placed = leaves.size
+  bytes = leaves.sum(leaf => leaf.sum(row => row.size()))
 
   var vacated = PageSet()
   for leaf in outgoing[..outgoing.size - Int(not leftover.is_empty())] {
@@ -112,8 +114,8 @@ pub fn place(
   tree.replace_leaves(outgoing, incoming, vacated)
   tree.bookmark = if next_key is none { none } else { first_page + placed - 1 }
 
-  from = next_key else return Progress { placed, sources, rest: none, added }
-  Progress { placed, sources, rest: Stretch { from, last: max(from, stretch.last) }, added }
+  from = next_key else return Progress { placed, bytes, sources, rest: none, added }
+  Progress { placed, bytes, sources, rest: Stretch { from, last: max(from, stretch.last) }, added }
 }
 
 spec fn leaves_in(pages: Map<PageNumber, List<Row>>) -> List<List<Row>> {

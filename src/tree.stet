@@ -63,7 +63,9 @@ fn check_header(opened: Pager) {
 
 pub fn Tree.page_size(self) -> PageSize { @pager.header.page_size }
 
-// These two see what has been committed.
+// These three see what has been committed.
+pub fn Tree.page_count(self) -> Size { @pager.header.page_count }
+
 pub fn Tree.outline(self) -> Outline { outline.read(@pager) }
 
 pub fn Tree.scan<E>(self, visit: fn(Row) fails E) { @outline().scan(@pager, visit) }
