@@ -579,7 +579,12 @@ DiskClock is Clock {
 
 // Sweeps a tree of this many scattered leaves, and returns the reads and writes that the run made
 // between each pause and the next.
-fn work_in_turns(leaves: Size, spare: SmallSpare, has_edits: Bool) -> List<Int> {
+fn work_in_turns(
+  leaves: Size,
+  spare: SmallSpare,
+  has_edits: Bool,
+  range: survey.RangeSize = 4,
+) -> List<Int> {
   var pages = List.filled_by(leaves, at => at + 1), rng = random.new(1)
   rng.shuffle(edit pages)
   model = samples.laid_out(pages.map(first_page => Block { first_page, rows: [6] }))
@@ -587,7 +592,7 @@ fn work_in_turns(leaves: Size, spare: SmallSpare, has_edits: Bool) -> List<Int> 
 
   var turns = List<Int>(), started = disk_accesses()
   with Clock = DiskClock {} {
-    _ = Settings { spare }.start(none).finish(() => {
+    _ = Run(tree.open("tree", :write), Goal(256, 90, 10, range), spare, none).finish(() => {
       turns.push(disk_accesses() - started)
       if has_edits {
         var opened = tree.open("tree", :write), unlimited = Budget(none)
@@ -607,6 +612,11 @@ fn work_in_turns(leaves: Size, spare: SmallSpare, has_edits: Bool) -> List<Int> 
 test "edits in every pause don't make a run on a large tree many times as long" {
   expect work_in_turns(1200, 4, has_edits: true).sum()
     <= 3 * work_in_turns(1200, 4, has_edits: false).sum()
+}
+
+test "nor do they with a range that's longer than the tree" {
+  expect work_in_turns(600, 4, has_edits: true, range: 100_000).sum()
+    <= 3 * work_in_turns(600, 4, has_edits: false, range: 100_000).sum()
 }
 
 type LeafCount = Int where 100 <= it <= 300
