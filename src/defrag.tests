@@ -620,14 +620,16 @@ test "nor do they with a range that's longer than the tree" {
 }
 
 type LeafCount = Int where 100 <= it <= 300
+type AnyRange = Int where 2 <= it <= 400  // The longest are longer than any of these trees.
 
 // A run alone has to read the whole tree in its first turn, so that's the measure of a long one.
 test "among edits, a run's work and each wait for it stay in proportion" (
   leaves: LeafCount,
   spare: SmallSpare,
+  range: AnyRange,
 ) {
-  alone = work_in_turns(leaves, spare, has_edits: false)
-  among_edits = work_in_turns(leaves, spare, has_edits: true)
+  alone = work_in_turns(leaves, spare, has_edits: false, range: range)
+  among_edits = work_in_turns(leaves, spare, has_edits: true, range: range)
   expect among_edits.sum() <= 3 * alone.sum()
   expect among_edits.all(work => work <= 3 * (alone.max() else 0))
 }
