@@ -45,6 +45,7 @@ type Pass {
   is_whole_tree: Bool,  // no leaf is settled
   resume_from: Key?,  // the leaf that comes next in an extent that an earlier run left too short
   filled: Set<PageNumber> = Set(),  // the pages that it has placed leaves in
+  interrupted: Stretch? = none,  // what was left of the last stretch that edits interrupted
   ranges_without_room: Size = 0,
   saw_edits: Bool = false,
   pacing: Pacing = :each_step,
@@ -151,7 +152,7 @@ fn Run.make_pass<E>(edit self, edit pass: Pass, pause: fn() fails E) {
     if leaves.is_empty() { continue }
 
     stretch = stretch_of(leaves)
-    candidate = @candidate(stretch, leaves, is_resumed: stretch.from == pass.resume_from)
+    candidate = @candidate(pass, stretch, leaves)
     match placement.choose(pass.holes, candidate, @goal.range) {
       :at(first_page) => @move(edit pass, stretch, first_page, pause)
       :no_gain => {}
@@ -183,13 +184,18 @@ fn Pass.can_move(self, leaf: Child) -> Bool {
   not @holes.is_settled(leaf.page) and not @arrivals.is_flooded(leaf.key)
 }
 
+fn Pass.was_interrupted(self, stretch: Stretch) -> Bool {
+  @interrupted is some(whole) and whole.from <= stretch.from <= whole.last
+}
+
 fn stretch_of(leaves: [Child]) -> Stretch {
   Stretch { from: leaves[0].key, last: leaves[leaves.size - 1].key }
 }
 
-fn Run.candidate(edit self, stretch: Stretch, leaves: [Child], is_resumed: Bool) -> Candidate {
+fn Run.candidate(edit self, pass: Pass, stretch: Stretch, leaves: [Child]) -> Candidate {
+  // An exact count reads every leaf, which is too much work to do again after each edit.
   bytes = ranges.bytes_in(leaves)
-  leaves_packed = if bytes > @goal.range * @goal.target {
+  leaves_packed = if bytes > @goal.range * @goal.target or pass.was_interrupted(stretch) {
     bytes.ceil_div(@goal.target)
   } else {
     rows = leaves.flat_map(leaf => @tree.rows(leaf))
@@ -204,7 +210,7 @@ fn Run.candidate(edit self, stretch: Stretch, leaves: [Child], is_resumed: Bool)
     jumps_now: around.jumps_through(leaves.map(leaf => leaf.page)),
     previous: around.previous,
     next: around.next,
-    is_resumed,
+    is_resumed: stretch.from == pass.resume_from,
     pages_allowed: in_use - leaves.size + leaves_packed + @spare,
   }
 }
@@ -252,6 +258,7 @@ fn Run.move<E>(
       pass.arrivals.note_edits(surveyed.outline.leaves)
       pass.pacing = :catching_up(noticed, @budget.spent + surveyed.outline.branches.size)
       pass.saw_edits = true
+      if rest is some(left) and not pass.was_interrupted(left) { pass.interrupted = left }
       break
     }
 

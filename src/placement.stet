@@ -4,7 +4,7 @@ import ./page { PageNumber }
 
 pub data Candidate {
   leaves_now: Size,
-  leaves_packed: Size,    // exact up to a range's length, and an estimate beyond that
+  leaves_packed: Size,    // an estimate beyond a range's length, or once edits interrupt them
   jumps_now: Size,        // including those from the previous leaf and to the next
   previous: PageNumber?,  // where the leaves on either side are
   next: PageNumber?,
