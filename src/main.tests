@@ -639,6 +639,33 @@ test "a trim has only what the repacking has left of the budget" with scenarios 
   })
 }
 
+test "a trim that can't afford its move still cuts off the free pages past it" with scenarios {
+  with_tree(0, () => {
+    ids = List.filled_by(36, at => at + 1)
+    rows = ids.map(id => "{id.zero_pad(3)}\t{id.zero_pad(48)}\n")
+    expect output_of("apply t", rows.map(row => "put\t{row}").join("")) == ""
+    expect output_of("apply t", deletes(ids[..7] + ids[20..], 3)) == ""
+
+    scan_of_7 = "0 jumps in a full scan of 7 leaves, 41% full"
+    long = "{scan_of_7}; 10 of 19 pages free\n       0  ++...adhlosw.......\n"
+    cut = "{scan_of_7}; 3 of 12 pages free\n       0  ++...adhlosw\n"
+    moved = "{scan_of_7}; 0 of 9 pages free\n       0  ++adhlosw\n"
+    expect output_of("defrag t --fill 60 --trim --budget 2")
+      == "before: {long}after: {long}{report.legend}gave back 0 pages (0 bytes)\n"
+        + "wrote 0 pages of 2 allowed in 0 steps; stopped, as the next step would write 16\n"
+    expect output_of("defrag t --fill 60 --trim --budget 10")
+      == "before: {long}after: {cut}{report.legend}gave back 7 pages (1,792 bytes)\n"
+        + "wrote 3 pages of 10 allowed in 1 step; stopped, as the next step would write 16\n"
+    expect output_of("defrag t --fill 60 --trim --budget 10")
+      == "before: {cut}after: {cut}{report.legend}gave back 0 pages (0 bytes)\n"
+        + "wrote 0 pages of 10 allowed in 0 steps; stopped, as the next step would write 16\n"
+    expect output_of("defrag t --fill 60 --trim --budget 16")
+      == "before: {cut}after: {moved}{report.legend}gave back 3 pages (768 bytes)\n"
+        + "wrote 16 pages of 16 allowed in 1 step; finished\n"
+    expect output_of("check t") == "ok: 13 rows\n" and output_of("scan t") == rows[7..20].join("")
+  })
+}
+
 // The budget would cover moving the root, which is the file's last page.
 test "a run that stops in its repacking gives nothing back" with scenarios {
   with_free_pages(() => {
