@@ -454,6 +454,11 @@ fn checked_trim(trimming: Trimming, limit: Size?, model: Model) -> Ending {
 
   if ending is :over_budget(needed) {
     expect limit is some(pages) and writes.size + needed > pages
+
+    // Free pages are only left at the end if they're to be kept, or a cut's 3 writes are too many.
+    expect is_in_use(last, last.page_count - 1)
+      or free_pages(last) <= keep
+      or writes.size + 3 > (limit else 0)
   } else {
     expect ending == :finished
     expect free_pages(last) <= keep or is_held_up(last, trimming)
@@ -526,6 +531,27 @@ test "trims with budgets get the job done" (seed: u32, trimming: Trimming, budge
   }
 
   panic("the trims never finish")
+}
+
+// Adds free pages at the file's end, as a purge of the rows there would.
+fn add_free_tail(pages: Size) {
+  var opened = tree.open("tree", :write), unlimited = Budget(none)
+  for _ in 0..pages {
+    _ = opened.edit_space((edit space) => space.claim_page(space.page_count))
+  }
+
+  opened.commit(edit unlimited)
+}
+
+test "whatever its budget, a trim leaves no free pages at the end that it could have cut off" (
+  seed: u32,
+  trimming: Trimming,
+) {
+  var rng = random.new(seed), model = any_tree(edit rng)
+  for _ in 0..3 {
+    add_free_tail(rng.below(20))
+    _ = checked_trim(trimming, rng.below(16), model)
+  }
 }
 
 // Makes a run and its trim. Returns how it ended, and its steps.
