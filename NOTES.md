@@ -1,10 +1,7 @@
 # Notes
 
 ## Open questions
-- **May `--trim` move ranges that are ordered and full enough?** The ticket asks for as many pages as it
-  can give back, but rule 2 forbids a run to move those, and I kept the rule. So a trim never cuts below
-  the last leaf that `map` shows in capitals, even one that the same run has just placed. After a purge
-  of the lowest keys, it still takes a `shrink` to get the space back.
+None.
 
 ## Rules that must always hold
 A *run* is one `defrag`, and a *shrink* is one `shrink`. A *trim* is the part of a run that `--trim`
@@ -74,9 +71,13 @@ adds, so the rules for runs cover it too.
 - A shrink that sees edits, or a run, goes back once for the pages that they freed behind it. It then
   says "finished", and leaves any more to the next. It reports the pages that it cut off itself,
   whatever they added.
+- A trim never cuts below the last leaf that `map` shows in capitals, even one that the same run has just
+  placed. After a purge of the lowest keys, it takes a `shrink` to get the space back.
 - A trim moves leaves that aren't settled, as well as branches, but never parts two that follow one
   another. Up to `--range` or `--spare` of those, whichever is more, go in one step, which the budget has
   to cover. More than that, or any that follow a settled leaf or lead up to one, stay where they are.
+- A trim that can't afford its next move still cuts off the free pages at the file's end, but for those
+  that `--keep` needs, if the budget covers that. Either way, it says what the move would write.
 - A trim among edits goes back once, as a shrink does. If they twice come while it's only clearing the
   way for leaves that fit in no hole, it says "finished" too, and leaves the rest to the next.
 - A trim doesn't carry on a stopped shrink's slide, and leaves its place in the header for the next shrink.

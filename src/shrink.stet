@@ -121,7 +121,12 @@ fn Shrink.make_pass<E>(edit self, edit pass: Pass, pause: fn() fails E) {
     if moves.is_empty() and not layout.has_free_tail() { return }
 
     cut_before = @pages_cut
-    was_edited = @move(edit pass, moves, layout.end, pause)
+    was_edited = @move(edit pass, moves, layout.end, pause) catch OverBudget(refusal) {
+      // A trim's next move may be too large for every night's budget, and mustn't hold up the cut.
+      if not (@is_trim() and layout.has_free_tail() and @pages_cut == cut_before) { fail refusal }
+      @move(edit pass, [], layout.end, pause) catch OverBudget(_) { fail refusal }
+    }
+
     pages_left = layout.pages.size - (@pages_cut - cut_before)
 
     noticed = Clock.monotonic()
