@@ -778,3 +778,72 @@ test "a trim's work stays in proportion too, after a load and a purge" {
 
   expect writes <= 5 * pages and scan() == model.scan()
 }
+
+type KeyOrder = rising | falling | shuffled
+type KeySize = Int where 5 <= it <= 64
+
+// Makes a tree of keys that have `longest` bytes, or any number up to that.
+fn long_keys_tree(
+  edit rng: random.Rng,
+  order: KeyOrder,
+  longest: KeySize,
+  is_mixed: Bool,
+) -> Model {
+  value = List.filled(rng.below(65 - longest), u8('v'))
+  var rows = List.filled_by(900, id => page.Row {
+    key: copy id.zero_pad(5).pad_end(if is_mixed { 1 + rng.below(longest) } else { longest }).bytes,
+    value,
+  })
+
+  if order == :falling { rows.reverse() }
+  if order == :shuffled { rng.shuffle(edit rows) }
+
+  tree.create("tree", 256)
+  var model = Model {}, opened = tree.open("tree", :write), unlimited = Budget(none)
+  for row in rows {
+    _ = model.rows.put(row.key, row.value)
+    opened.put(row)
+  }
+
+  opened.commit(edit unlimited)
+  model
+}
+
+// The branches that these leaves need, if each is filled before the next is begun.
+fn branches_needed(leaves: [Child]) -> Size {
+  var keys = leaves.map(leaf => leaf.key.size), count = 0
+  loop {
+    var first_keys = List<Size>(), room = 0
+    for size in keys {
+      if 10 + size > room {
+        first_keys.push(size)
+        room = 249
+      }
+
+      room -= 10 + size
+    }
+
+    count += first_keys.size
+    if first_keys.size == 1 { return count }
+    keys = first_keys
+  }
+}
+
+// The second run meets the branches as the first has left them, which may be full.
+test "a run adds no more branches than its leaves need, however long the keys" (
+  seed: u32,
+  order: KeyOrder,
+  longest: KeySize,
+  is_mixed: Bool,
+) {
+  var rng = random.new(seed), model = long_keys_tree(edit rng, order, longest, is_mixed)
+  for _ in 0..2 {
+    (leaves_before, branches_before) = (layout().size, branch_pages().size)
+    goal = Goal(256, 30 + rng.below(71), 0, 100_000)
+    _ = Run(tree.open("tree", :write), goal, 1 + rng.below(20), none).finish(() => {})
+
+    leaves_saved = max(leaves_before - layout().size, 0)
+    expect branch_pages().size <= max(branches_before + leaves_saved, branches_needed(layout())) + 8
+    expect scan() == model.scan()
+  }
+}
