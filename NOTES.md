@@ -15,8 +15,9 @@ adds, so the rules for runs cover it too.
 4. I can edit between the steps of a run or a shrink, and an edit that succeeded is never lost. One
    that's cut short happens completely or not at all, unless its journal is then damaged too. A journal
    with a wrong checksum is ignored, so the pages that its commit had already written stay.
-5. A run works inside the file, which grows by only a few spare pages beyond what the rows need. It
-   doesn't grow for a range that fits in no hole. A shrink never lengthens it, but for one step's journal.
+5. A run works inside the file, which grows by only a few spare pages beyond what the rows need, however
+   long the keys. It doesn't grow for a range that fits in no hole. A shrink never lengthens it, but for
+   one step's journal.
 6. Runs get the job done, as far as rule 5 leaves them room, even with budgets that cover only one
    step, and then write nothing more. So do shrinks with the same `--keep` and nothing in between, which
    reach the size that one would, with no more jumps than the first found.
@@ -51,6 +52,8 @@ adds, so the rules for runs cover it too.
 - Neighboring ranges that each have fewer than three jumps and leaves to save, added together, are
   taken as one, from its start, whatever the budget.
 - Repacking also spreads out scattered leaves that are fuller than `--fill`, which can grow the file.
+- Whenever a run has added more branches than it has saved leaves, its steps pack the branches that they
+  change. A step of one leaf goes without that if the budget doesn't cover it.
 - A short range is left as it is if moving it would save neither a jump nor a leaf, as with the two
   halves of one split leaf. `map` still lists it.
 - A range that fits in no hole, even once the file has grown by the leaves that repacking it adds, is

@@ -33,7 +33,8 @@ pub type Run {
   pub readonly budget: Budget,
   pub readonly steps: Size = 0,
   pub readonly added: Added = Added {},
-  step_size: Size,  // `spare`, unless a step has just been refused
+  pages_added: Int = 0,  // to those in use, by its own steps
+  step_size: Size,       // `spare`, unless a step has just been refused
 }
   // Wherever a run with a budget stops, the jumps that its steps have added are within the limit.
   claim if @budget.limit is not none { @added.jumps <= @added.leaves.abs() + 5 }
@@ -203,7 +204,7 @@ fn Run.candidate(edit self, pass: Pass, stretch: Stretch, leaves: [Child]) -> Ca
   }
 
   around = @tree.neighbors(stretch.from, stretch.last)
-  in_use = @tree.edit_space((edit space) => space.pages_in_use())
+  in_use = @tree.pages_in_use()
   Candidate {
     leaves_now: leaves.size,
     leaves_packed,
@@ -269,7 +270,7 @@ fn Run.move<E>(
 }
 
 // A step's writes and jumps are only known once it has been worked out, so one that has too many is
-// tried again at half the size.
+// tried again at half the size. The smallest places one leaf, and packs no branches.
 fn Run.commit_step(
   edit self,
   stretch: Stretch,
@@ -310,14 +311,21 @@ fn Run.commit_step(
 
   // A sweep of the whole tree ends with no jumps, so it may add any number on the way.
   is_sweep = is_whole_tree and @budget.limit is none
+  in_use_before = @tree.pages_in_use() - @pages_added
+  var may_pack = true
   loop {
     progress = step.place(edit @tree, stretch, @goal.target, hole.start, min(@step_size, hole.size))
+    added = @added.plus(progress.added)
+
+    // Splits leave branches half full, which mustn't take more pages than repacking has saved.
+    packs = may_pack and @tree.pages_in_use() - in_use_before > max(added.leaves, 0)
+    if packs { @tree.pack_branches(stretch.from) }
+
     if progress.sources.any(number => holes.is_settled(number))
         or @tree.would_write(number => holes.is_settled(number)) {
       panic("a step keeps away from settled leaves")
     }
 
-    added = @added.plus(progress.added)
     if not is_sweep and not added.is_allowed() {
       if @retry_smaller(progress) { continue }
       fail TooManyJumps {}
@@ -325,11 +333,14 @@ fn Run.commit_step(
 
     @tree.commit(edit @budget) catch OverBudget(refusal) {
       if @retry_smaller(progress) { continue }
-      fail refusal
+      if not packs { fail refusal }
+      may_pack = false
+      continue
     }
 
     @steps += 1
     @added = added
+    @pages_added = @tree.pages_in_use() - in_use_before
     @step_size = min(2 * @step_size, @spare)
     return progress
   }

@@ -20,7 +20,8 @@ pub fn Space.new(outline: Outline) -> Space {
   Space { page_count: outline.page_count, free: PageSet.of_flags(is_free) }
 }
 
-pub fn Space.pages_in_use(self) -> Size { @page_count - @free.size }
+// The pages that would be in use after a commit.
+pub fn Space.pages_in_use(self) -> Size { @page_count - @free.size - @released.size }
 
 // Takes the first free page, or adds one to the file if there's none.
 pub fn Space.take_lowest(edit self) -> PageNumber {

@@ -199,3 +199,22 @@ test "an edit of a healthy file reads only the header and the pages on its way" 
   expect Set.of(Disk.read_at.calls[reads_before..].map(call => call.args.at / 256))
     == Set.of([0, 166, 164, 151, 1])
 }
+
+// Twelve leaves are under each of the two branches, which have room for sixteen.
+test "branches that a split left half full are packed, and the file doesn't grow for them" {
+  var model = samples.laid_out([Block { first_page: 1, rows: List.filled(24, 10) }])
+  var opened = open("tree", :write), budget = Budget(none)
+  for id in 12..17 {
+    row = Row { key: copy "{(10 * id).zero_pad(5)}x".bytes, value: List.filled(15, u8('v')) }
+    _ = model.rows.put(row.key, row.value)
+    opened.put(row)
+  }
+
+  expect opened.pages_in_use() == 1 + 29 + 4
+  opened.pack_branches("00120")
+  opened.commit(edit budget)
+  found = opened.outline()
+  _ = take opened
+  expect found.branches.size == 3 and found.page_count == 1 + 29 + 3
+  expect scan() == model.scan()
+}
