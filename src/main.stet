@@ -25,6 +25,9 @@ claim never uses files except [
   io.File.unlock,
 ]
 
+// Results are only printed by calls that fail if the output can't be written.
+claim never uses Console except [io.with_stdout, io.write_stdout, cli.read, cli.report]
+
 // Keeps rows in a page tree, and puts its leaves back in order a little at a time.
 type Command =
   | create(file: cli.File, Create)               // make an empty tree
