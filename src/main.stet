@@ -1,5 +1,5 @@
 // The command line. It exits with 1 if `get` finds no row, with 2 for a mistake in the arguments or
-// the input, and with 3 if the file is damaged or can't be read or written.
+// the input, and with 3 if the file is damaged or can't be read or written, or the output can't be.
 import cli
 import io
 import system
@@ -98,6 +98,8 @@ fn apply(path: Path, take changes: List<Edit>) {
   opened.commit(edit budget) catch OverBudget(_) { panic("an edit has no limit on its writes") }
 }
 
+fn print_line(line: Str) { io.write_stdout("{line}\n") }
+
 fn get(path: Path, key: [u8]) {
   var opened = tree.open(path, :read)
   value = opened.get(key) else fail NoSuchRow {}
@@ -112,7 +114,7 @@ fn scan(path: Path) {
 fn check(path: Path) {
   var rows = 0
   tree.open(path, :read).scan(_ => rows += 1)
-  Console.print("ok: {rows.with_noun("row", "rows")}")
+  print_line("ok: {rows.with_noun("row", "rows")}")
 }
 
 fn map(path: Path, options: Measure) {
@@ -148,12 +150,12 @@ fn defragment(path: Path, measure: Measure, pace: Pace, options: Trim) {
     var trimming = maintenance.into_trim(options.keep else 0)
     last_ending = trimming.finish_run(ending, () => { _ = tasks.sleep(pace.pause) })
     print_survey("after", Survey(trimming.outline(), measure.goal(page_size)), page_size)
-    Console.print(report.legend + report.given_back(trimming.pages_cut, page_size))
-    return Console.print(report.outcome(last_ending, trimming.steps, trimming.budget))
+    print_line(report.legend + report.given_back(trimming.pages_cut, page_size))
+    return print_line(report.outcome(last_ending, trimming.steps, trimming.budget))
   }
 
   print_survey("after", maintenance.survey(), page_size)
-  Console.print(report.legend + report.outcome(ending, maintenance.steps, maintenance.budget))
+  print_line(report.legend + report.outcome(ending, maintenance.steps, maintenance.budget))
 }
 
 fn print_survey(title: Str, surveyed: Survey, page_size: page.PageSize) {
@@ -182,9 +184,9 @@ fn shrink_file(path: Path, pace: Pace, keep: Size) {
 
   ending = maintenance.finish(() => { _ = tasks.sleep(pace.pause) })
   io.write_stdout("after: " + report.summary(maintenance.outline(), page_size))
-  Console.print(report.given_back(maintenance.pages_cut, page_size))
+  print_line(report.given_back(maintenance.pages_cut, page_size))
   if pace.budget is not none {
-    Console.print(report.outcome(ending, maintenance.steps, maintenance.budget))
+    print_line(report.outcome(ending, maintenance.steps, maintenance.budget))
   }
 }
 
@@ -207,7 +209,15 @@ fn run(command: Command) {
 }
 
 fn main() -> u8 {
-  command = cli.read<Command>("leaforder") catch e { return cli.report(e) }
+  command = cli.read<Command>("leaforder", prints_help: false) catch stop {
+    if stop.reason != :help { return cli.report(stop) }
+    print_line(stop.help.map(line => "{line}").join("\n")) catch e {
+      return io.report(3, "leaforder: {e}")
+    }
+
+    return 0
+  }
+
   run(command) catch failure {
     return match failure {
       NoSuchRow(_) => io.report(1, "leaforder: no such row")
