@@ -3,6 +3,7 @@
 import io
 import ./arrivals { Arrivals }
 import ./budget { Budget, OverBudget, pays_for_writes }
+import ./eviction
 import ./holes { Hole, Holes, marks_settled }
 import ./pacing { Pacing }
 import ./pack
@@ -140,13 +141,18 @@ spec fn follows_surveys(holes: Holes, at_first: Holes) -> Bool {
   }
 }
 
+spec fn has_surveyed_edits() -> Bool {
+  after Tree.give_way(_, _) returned true { Run.survey returned _ }
+}
+
 fn Run.make_pass<E>(edit self, edit pass: Pass, pause: fn() fails E) {
+  claim before Run.commit_step(_, _, _, _, _) { has_surveyed_edits() }
   claim pays_for_writes(old @budget, @budget)
   claim before Run.commit_step(_, _, holes, _, _) { follows_surveys(holes, old pass.holes) }
 
   while pass.arrivals.allows_step() and pass.plan.next(@budget) is some(planned) {
     invariant pays_for_writes(old @budget, @budget)
-    invariant follows_surveys(pass.holes, old pass.holes)
+    invariant follows_surveys(pass.holes, old pass.holes) and has_surveyed_edits()
 
     @allow_spares(edit pass.holes)
     leaves = @movable_leaves(edit pass, planned)
@@ -227,7 +233,10 @@ fn Run.move<E>(
 ) {
   claim pays_for_writes(old @budget, @budget)
   claim before Run.commit_step(_, _, holes, _, _) { follows_surveys(holes, old pass.holes) }
-  claim if succeeds { follows_surveys(pass.holes, old pass.holes) }
+  claim before Run.commit_step(_, _, _, _, _) { has_surveyed_edits() }
+  claim if succeeds {
+    follows_surveys(pass.holes, old pass.holes) and has_surveyed_edits()
+  }
 
   var rest: Stretch? = stretch, next_page = first_page
   while pass.arrivals.allows_step()
@@ -281,7 +290,8 @@ fn Run.commit_step(
   proved require holes.all.has(hole)
 
   // A settled leaf is never moved out of the way, repacked or written over.
-  claim before Tree.move_page(_, _, from, _) { not holes.is_settled(from) }
+  claim before eviction.move_aside(_, number, _) { not holes.is_settled(number) }
+  claim before Tree.move_page(_, node, from, _) { node is :branch(_) or not holes.is_settled(from) }
   claim before Tree.commit(_, _) {
     last step.place returned progress
       and every number in progress.sources { not holes.is_settled(number) }

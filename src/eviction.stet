@@ -17,6 +17,7 @@ pub fn make_way(
   edit vacated: PageSet,
 ) -> Int {
   claim before Tree.move_page(_, _, from, _) { first_page <= from < first_page + count }
+  claim before move_aside(_, number, _) { first_page <= number < first_page + count }
   claim if succeeds { result == move_aside.calls.sum(call => call.result else 0) }
   claim never uses Tree.move_page except [move_aside]
 

@@ -51,6 +51,7 @@ pub fn place(
 
   // It only clears pages that it was given, and puts the repacked leaves in them, in order.
   claim before Tree.move_page(_, _, from, _) { first_page <= from < first_page + max_leaves }
+  claim before eviction.move_aside(_, number, _) { first_page <= number < first_page + max_leaves }
   claim before Tree.replace_leaves(_, _, incoming, _) {
     last pack.repack returned repacked and every at, leaf in repacked.leaves {
       at < max_leaves and incoming.get(first_page + at) == leaf

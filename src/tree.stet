@@ -333,7 +333,7 @@ fn Tree.drop_added_pages(edit self) {
   for from in reverse committed..@edit_space((edit space) => space.page_count) {
     to = @edit_space((edit space) => space.free.lowest()) else break
     if to < from and @branches.has(from) {
-      @move_page(@node(from), from, @allocate())
+      @move_page(:branch(@branches[from]), from, @allocate())
       @release(from)
     }
   }
