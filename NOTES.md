@@ -25,6 +25,8 @@ adds, so the rules for runs cover it too.
    copy of a page that fits its place in the tree may go unseen. And a journal with a wrong checksum is
    ignored, so half of the commit that it belonged to may pass for good. No command cuts off or writes
    over a page that the tree still points to, just because an old header says that the file is shorter.
+   But an old header that leads to a sound tree can't be told from a good one, and that tree is then all
+   that counts.
 8. If no edits come between its steps, a run never leaves more jumps than it found, beyond one for
    each leaf by which it changes the number of leaves, and an allowance of 5. That holds
    after every step too, except in a run with no budget and nothing settled, which ends with no jumps.
