@@ -715,3 +715,37 @@ test "edits and scans get their turn while two runs with --trim are under way" w
     })
   })
 }
+
+// The file's last page is free, and the shrink's budget would cover cutting it off.
+test "a small tree is mapped, repacked in two runs, and not cut by a budget of 3" with scenarios {
+  with_tree(0, () => {
+    rows = List.filled_by(60, at => "{((at + 1) * 23 % 61).zero_pad(3)}\t{(at + 1).zero_pad(30)}\n")
+    expect output_of("apply t", rows.map(row => "put\t{row}").join("")) == ""
+    expect run_command("apply t", "delete\t023\nput 024 x\n")
+      == refusal(2, "line 2 isn't put<TAB>KEY<TAB>VALUE or delete<TAB>KEY")
+    expect output_of("get t 023") == "{1.zero_pad(30)}\n"
+
+    scattered = "13 jumps in a full scan of 14 leaves, 63% full; 0 of 16 pages free\n"
+      + "       0  ++aouhlwdqysnfjb\n"
+    expect output_of("map t --range 3") == """
+      {scattered}{report.legend}worst of 2 ranges:
+        from "001": 6 leaves, 54% full, 5 jumps
+        from "023": 8 leaves, 70% full, 8 jumps
+
+      """
+
+    begun = "7 jumps in a full scan of 12 leaves, 74% full; 4 of 18 pages free\n"
+      + "       0  +ACEg.iv.pxrkn..+t\n"
+    expect output_of("defrag t --range 3 --budget 20")
+      == "before: {scattered}after: {begun}{report.legend}"
+        + "wrote 15 pages of 20 allowed in 1 step; stopped, as the next step would write 8\n"
+
+    ordered = "0 jumps in a full scan of 10 leaves, 89% full; 6 of 18 pages free\n"
+    expect output_of("defrag t --range 3")
+      == "before: {begun}after: {ordered}       0  +ACFHKNPSUX.....+.\n{report.legend}"
+        + "wrote 17 pages in 1 step; finished\n"
+    expect output_of("shrink t --budget 3")
+      == "before: {ordered}after: {ordered}gave back 0 pages (0 bytes)\n"
+        + "wrote 0 pages of 3 allowed in 0 steps; stopped, as the next step would write 4\n"
+  })
+}
