@@ -2,7 +2,7 @@ import clock
 import random
 import system { FakeDisk }
 import ./pager
-import ./samples { Block, Model, scan }
+import ./samples { Block, Model, row_of, scan }
 
 with Fs, Disk, FileInfo, FileControl = FakeDisk.new()
 
@@ -179,15 +179,8 @@ test "with no budget, a scattered tree ends with no jumps, at the chosen fullnes
 
 test "a small budget goes to the worst range" {
   var rng = random.new(1), model = random_tree(edit rng, 600)
-  var opened = tree.open("tree", :write), unlimited = Budget(none)
-  for id in 500..700 {
-    if id % 4 == 0 { continue }
-    opened.delete(samples.key_of(id))
-    _ = model.rows.remove(samples.key_of(id))
-  }
-
-  opened.commit(edit unlimited)
-  _ = take opened
+  ids = List.filled_by(200, at => 500 + at).filter(id => id % 4 != 0)
+  model.commit(deletes: ids.map(id => samples.key_of(id)))
 
   before = layout()
   expect checked_run(Settings {}, 40, model) > 0
@@ -302,28 +295,12 @@ test "the smallest runs cut the jumps to about one for each range" {
 // Makes a tree with no jumps, whose leaves have ten rows each and are as full as they can be, and
 // then deletes rows to leave each leaf with the given number.
 fn thinned_tree(rows_left: [Int]) -> Model {
-  tree.create("tree", 256)
-  var model = Model {}, opened = tree.open("tree", :write), unlimited = Budget(none)
-  rows = List.filled_by(10 * rows_left.size, id => page.Row {
-    key: copy id.zero_pad(5).bytes,
-    value: List.filled(15, u8('v')),
-  })
-
-  for row in rows { opened.put(row) }
-  opened.commit(edit unlimited)
-  _ = take opened
+  ids = List.filled_by(10 * rows_left.size, id => id)
+  var model = samples.tree_of(ids.map(id => row_of(id.zero_pad(5))))
   _ = Settings { fill: 100, spare: 6 }.start(none).finish(() => {})
 
-  var reopened = tree.open("tree", :write)
-  for id, row in rows {
-    if id % 10 < rows_left[id / 10] {
-      _ = model.rows.put(row.key, row.value)
-    } else {
-      reopened.delete(row.key)
-    }
-  }
-
-  reopened.commit(edit unlimited)
+  thinned = ids.filter(id => id % 10 >= rows_left[id / 10])
+  model.commit(deletes: thinned.map(id => copy id.zero_pad(5).bytes))
   model
 }
 
@@ -587,19 +564,14 @@ fn work_in_turns(
 ) -> List<Int> {
   var pages = List.filled_by(leaves, at => at + 1), rng = random.new(1)
   rng.shuffle(edit pages)
-  model = samples.laid_out(pages.map(first_page => Block { first_page, rows: [6] }))
+  var model = samples.laid_out(pages.map(first_page => Block { first_page, rows: [6] }))
   rows = model.scan()
 
   var turns = List<Int>(), started = disk_accesses()
   with Clock = DiskClock {} {
     _ = Run(tree.open("tree", :write), Goal(256, 90, 10, range), spare, none).finish(() => {
       turns.push(disk_accesses() - started)
-      if has_edits {
-        var opened = tree.open("tree", :write), unlimited = Budget(none)
-        opened.put(rows[rng.below(rows.size)])
-        opened.commit(edit unlimited)
-      }
-
+      if has_edits { model.commit([rows[rng.below(rows.size)]]) }
       started = disk_accesses()
     })
   }
@@ -634,35 +606,16 @@ test "among edits, a run's work and each wait for it stay in proportion" (
   expect among_edits.all(work => work <= 3 * (alone.max() else 0))
 }
 
-fn row_of(key: Str) -> page.Row {
-  page.Row { key: copy key.bytes, value: List.filled(15, u8('v')) }
-}
-
-// Commits these edits, and makes them in the model too.
 fn load(edit model: Model, puts: [Text], deletes: [Text] = []) {
-  var opened = tree.open("tree", :write), unlimited = Budget(none)
-  for key in puts {
-    row = row_of(key)
-    _ = model.rows.put(row.key, row.value)
-    opened.put(row)
-  }
-
-  for key in deletes {
-    _ = model.rows.remove(key.bytes)
-    opened.delete(key)
-  }
-
-  opened.commit(edit unlimited)
+  model.commit(puts.map(key => row_of(key)), deletes.map(key => copy key.bytes))
 }
 
 // Makes a tree of scattered rows, which are shared among these prefixes.
 fn tenants_tree(prefixes: [Text], rows: Size) -> Model {
   var keys = List.filled_by(rows, id => "{prefixes[id % prefixes.size]}{id.zero_pad(4)}")
-  var model = Model {}, rng = random.new(1)
+  var rng = random.new(1)
   rng.shuffle(edit keys)
-  tree.create("tree", 256)
-  load(edit model, keys)
-  model
+  samples.tree_of(keys.map(key => row_of(key)))
 }
 
 // Each pause appends more rows than a step places. Returns the run's pauses and writes.
@@ -797,16 +750,7 @@ fn long_keys_tree(
 
   if order == :falling { rows.reverse() }
   if order == :shuffled { rng.shuffle(edit rows) }
-
-  tree.create("tree", 256)
-  var model = Model {}, opened = tree.open("tree", :write), unlimited = Budget(none)
-  for row in rows {
-    _ = model.rows.put(row.key, row.value)
-    opened.put(row)
-  }
-
-  opened.commit(edit unlimited)
-  model
+  samples.tree_of(rows)
 }
 
 // The branches that these leaves need, if each is filled before the next is begun.

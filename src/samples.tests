@@ -6,7 +6,7 @@ import ./budget { Budget }
 import ./outline { Outline }
 import ./page { Branch, Child, Header, Key, Row }
 import ./survey { Goal, Survey }
-import ./tree
+import ./tree { Tree }
 
 // What a scan should return.
 pub type Model { pub rows: SortedMap<Key, List<u8>> = SortedMap() }
@@ -22,8 +22,28 @@ pub fn scan() -> List<Row> {
   rows
 }
 
-// Commits some random puts and deletes, among `ids` different keys, and makes them in the model
-// too.
+// Ten of these fill a leaf, if their keys have five bytes.
+pub fn row_of(key: Str) -> Row { Row { key: copy key.bytes, value: List.filled(15, u8('v')) } }
+
+// Opens the tree, makes a change and commits it.
+pub fn change_tree(change: fn(edit Tree) fails page.Damage | io.Error | tree.Refusal) {
+  var opened = tree.open("tree", :write), unlimited = Budget(none)
+  change(edit opened)
+  opened.commit(edit unlimited)
+}
+
+// Makes the puts and then the deletes in the model, and commits them to the tree.
+pub fn Model.commit(edit self, puts: [Row] = [], deletes: [Key] = []) {
+  for row in puts { _ = @rows.put(row.key, row.value) }
+  for key in deletes { _ = @rows.remove(key) }
+
+  change_tree((edit opened) => {
+    for row in puts { opened.put(row) }
+    for key in deletes { opened.delete(key) }
+  })
+}
+
+// Commits some random puts and deletes, among `ids` different keys.
 pub fn Model.edit_randomly(
   edit self,
   edit rng: random.Rng,
@@ -31,21 +51,21 @@ pub fn Model.edit_randomly(
   puts: Size,
   deletes: Size = 0,
 ) {
-  var opened = tree.open("tree", :write), budget = Budget(none)
-  for _ in 0..puts {
+  rows = List.filled_by(puts, _ => {
     key = key_of(rng.below(ids))
     value = List.filled(rng.below(65 - key.size), u8('a' + rng.below(26)))
-    _ = @rows.put(key, value)
-    opened.put(Row { key, value })
-  }
+    Row { key, value }
+  })
 
-  for _ in 0..deletes {
-    key = key_of(rng.below(ids))
-    _ = @rows.remove(key)
-    opened.delete(key)
-  }
+  @commit(rows, List.filled_by(deletes, _ => key_of(rng.below(ids))))
+}
 
-  opened.commit(edit budget)
+// Makes a tree by putting these rows in turn.
+pub fn tree_of(rows: [Row]) -> Model {
+  tree.create("tree", 256)
+  var model = Model {}
+  model.commit(rows)
+  model
 }
 
 // Leaves in consecutive pages, with the number of rows in each. Ten rows fill a leaf.
@@ -61,11 +81,7 @@ pub fn laid_out(blocks: [Block]) -> Model {
 
   for block in blocks {
     for offset, count in block.rows {
-      rows = List.filled_by(count, at => Row {
-        key: copy (10 * children.size + at).zero_pad(5).bytes,
-        value: List.filled(15, u8('v')),
-      })
-
+      rows = List.filled_by(count, at => row_of((10 * children.size + at).zero_pad(5)))
       for row in rows { _ = model.rows.put(row.key, row.value) }
       number = block.first_page + offset
       images[number] = page.encode_leaf(number, 256, rows)

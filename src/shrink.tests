@@ -3,7 +3,7 @@ import random
 import system { FakeDisk }
 import ./defrag { Run }
 import ./journal
-import ./page { Child, Row }
+import ./page { Child }
 import ./samples { Block, Model, scan }
 import ./survey { Goal, Survey }
 import ./tree
@@ -41,14 +41,8 @@ fn defragment(limit: Size?) {
 
 // Deletes about this many rows in a row, from a random key on.
 fn purge(edit model: Model, edit rng: random.Rng, ids: Size) {
-  var opened = tree.open("tree", :write), unlimited = Budget(none)
   first = rng.below(300)
-  for id in first..first + ids {
-    opened.delete(samples.key_of(id))
-    _ = model.rows.remove(samples.key_of(id))
-  }
-
-  opened.commit(edit unlimited)
+  model.commit(deletes: List.filled_by(ids, at => samples.key_of(first + at)))
 }
 
 // Makes a tree that's scattered, partly in order or all in order, and then has lost rows.
@@ -170,11 +164,8 @@ test "a pair of leaves that a stop has split is put together again" {
 
 test "the bookmark of a run goes with its leaf, and never passes to another" {
   model = samples.laid_out([3, 6].map(first_page => Block { first_page, rows: [10, 10] }))
-  var opened = tree.open("tree", :write), unlimited = Budget(none)
   marked = each(2, 4)
-  opened.bookmark = marked
-  opened.commit(edit unlimited)
-  _ = take opened
+  samples.change_tree((edit opened) => opened.bookmark = marked)
 
   _ = checked_shrink(Settings { spare: each(1, 6) }, none, model)
   after = outline_now()
@@ -183,13 +174,8 @@ test "the bookmark of a run goes with its leaf, and never passes to another" {
 
 // Deletes the rows of one leaf, which frees its page.
 fn empty_leaf(edit model: Model, at: Size) {
-  var opened = tree.open("tree", :write), unlimited = Budget(none)
-  for row in opened.rows(opened.outline().leaves[at]) {
-    opened.delete(row.key)
-    _ = model.rows.remove(row.key)
-  }
-
-  opened.commit(edit unlimited)
+  rows = tree.open("tree", :read).rows(outline_now().leaves[at])
+  model.commit(deletes: rows.map(row => row.key))
 }
 
 // A slide through the file takes about eight nights. The pages that are freed may be side by side,
@@ -333,19 +319,9 @@ test "a shrink ends, even if edits keep making new work for it" {
   new_rows = each(0, 10, 300)
   _ = shrink_among(Settings { spare: 6 }, none, edit model, (edit rows) => {
     expect next_id < 1000 + 45 * 300
-    var opened = tree.open("tree", :write), unlimited = Budget(none)
-    for id in next_id..next_id + new_rows {
-      row = Row { key: copy id.zero_pad(5).bytes, value: List.filled(15, u8('v')) }
-      _ = rows.rows.put(row.key, row.value)
-      opened.put(row)
-    }
-
-    for row in rows.scan()[..max(new_rows, 10)] {
-      _ = rows.rows.remove(row.key)
-      opened.delete(row.key)
-    }
-
-    opened.commit(edit unlimited)
+    arriving = List.filled_by(new_rows, at => samples.row_of((next_id + at).zero_pad(5)))
+    leaving = (rows.scan() + arriving).sorted_by(row => row.key)[..max(new_rows, 10)]
+    rows.commit(arriving, leaving.map(row => row.key))
     next_id += 300
   })
 }
@@ -535,12 +511,11 @@ test "trims with budgets get the job done" (seed: u32, trimming: Trimming, budge
 
 // Adds free pages at the file's end, as a purge of the rows there would.
 fn add_free_tail(pages: Size) {
-  var opened = tree.open("tree", :write), unlimited = Budget(none)
-  for _ in 0..pages {
-    _ = opened.edit_space((edit space) => space.claim_page(space.page_count))
-  }
-
-  opened.commit(edit unlimited)
+  samples.change_tree((edit opened) => {
+    for _ in 0..pages {
+      _ = opened.edit_space((edit space) => space.claim_page(space.page_count))
+    }
+  })
 }
 
 test "whatever its budget, a trim leaves no free pages at the end that it could have cut off" (
@@ -612,11 +587,8 @@ test "repacking and trimming don't keep undoing each other's work" (
 test "a trim leaves a stopped shrink's slide for the next shrink" {
   model = samples.laid_out([Block { first_page: 9, rows: List.filled(30, 10) }])
   expect checked_shrink(Settings {}, 60, model) is :over_budget(_)
-  var opened = tree.open("tree", :write), unlimited = Budget(none)
-  gap = opened.gap else panic("a slide is under way")
-  _ = opened.edit_space((edit space) => space.claim_page(space.page_count))
-  opened.commit(edit unlimited)
-  _ = take opened
+  gap = tree.open("tree", :read).gap else panic("a slide is under way")
+  add_free_tail(1)
 
   page_count = outline_now().page_count
   expect checked_trim(Trimming {}, none, model) == :finished
@@ -669,10 +641,10 @@ test "a trim ends, even if edits keep blocking its way" {
     (edit _rows) => {
       pauses += 1
       expect pauses <= 5
-      var opened = tree.open("tree", :write), unlimited = Budget(none)
-      from = opened.outline().leaves[7].page
-      if from != 7 { relocate(edit opened, [Move { from, to: 7 }]) }
-      opened.commit(edit unlimited)
+      from = outline_now().leaves[7].page
+      samples.change_tree((edit opened) => {
+        if from != 7 { relocate(edit opened, [Move { from, to: 7 }]) }
+      })
     },
   )
 
@@ -732,12 +704,9 @@ test "with nothing to give back, a trim leaves a whole journal, and cuts off any
   var journals = 0
   for change in 0..12 {
     io.save("tree", good)
-    var opened = tree.open("tree", :write), unlimited = Budget(none)
-    opened.delete(model.scan()[37].key)
     Disk.failing_changes = [change]
-    _ = opened.commit(edit unlimited) catch io.Error(_) {}
+    samples.change_tree((edit opened) => opened.delete(model.scan()[37].key)) catch io.Error(_) {}
     Disk.failing_changes = []
-    _ = take opened
 
     (bytes, rows, writes_before) = (copy Fs.files["tree"], scan(), Disk.write_at.calls.size)
     has_journal = not journal.read(io.open("tree")).is_empty()

@@ -52,13 +52,13 @@ test "steps sweep a tree into order, and a scan is the same after each" (
 
 // Each leaf has three rows of 68 bytes.
 fn tree_in_order(leaves: Size) -> Tree {
-  tree.create("tree", 256)
-  var opened = tree.open("tree", :write), budget = Budget(none)
-  for id in 0..3 * leaves {
-    opened.put(Row { key: copy id.zero_pad(2).bytes, value: List.filled(62, u8('v')) })
-  }
+  value = List.filled(62, u8('v'))
+  _ = samples.tree_of(List.filled_by(3 * leaves, id => Row {
+    key: copy id.zero_pad(2).bytes,
+    value,
+  }))
 
-  opened.commit(edit budget)
+  var opened = tree.open("tree", :write), budget = Budget(none)
   found = opened.outline().leaves
   whole = Stretch { from: found[0].key, last: found[found.size - 1].key }
   _ = place(edit opened, whole, 204, 1, leaves)

@@ -156,9 +156,10 @@ test "an old branch in a leaf's page is reported, and isn't moved" {
 // Adds rows past the others, so that the file grows, and returns the header from before that.
 fn outgrow_header(first_id: Int, rows: Size) -> List<u8> {
   header = copy io.read("tree")[..256]
-  var opened = open("tree", :write), budget = Budget(none)
-  for id in first_id..first_id + rows { opened.put(Row { key: key_of(id), value: [] }) }
-  opened.commit(edit budget)
+  samples.change_tree((edit opened) => {
+    for id in first_id..first_id + rows { opened.put(Row { key: key_of(id), value: [] }) }
+  })
+
   header
 }
 
@@ -205,7 +206,7 @@ test "branches that a split left half full are packed, and the file doesn't grow
   var model = samples.laid_out([Block { first_page: 1, rows: List.filled(24, 10) }])
   var opened = open("tree", :write), budget = Budget(none)
   for id in 12..17 {
-    row = Row { key: copy "{(10 * id).zero_pad(5)}x".bytes, value: List.filled(15, u8('v')) }
+    row = samples.row_of("{(10 * id).zero_pad(5)}x")
     _ = model.rows.put(row.key, row.value)
     opened.put(row)
   }
