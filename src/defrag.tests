@@ -1,14 +1,14 @@
 import clock
 import random
 import system { FakeDisk }
+import ./checks { count_jumps, outline_now }
+import ./faults { Fault }
 import ./pager
-import ./samples { Block, Model, row_of, scan }
+import ./samples { Block, Model, SmallRange, SmallSpare, row_of, scan }
 
 with Fs, Disk, FileInfo, FileControl = FakeDisk.new()
 
 type SmallSlack = Int where 0 <= it <= 20
-type SmallRange = Int where 2 <= it <= 8
-type SmallSpare = Int where 1 <= it <= 6
 
 data Settings {
   fill: survey.Fill = 90,
@@ -21,7 +21,7 @@ fn Settings.start(self, limit: Size?) -> Run {
   Run(tree.open("tree", :write), Goal(256, @fill, @slack, @range), @spare, limit)
 }
 
-fn layout() -> List<Child> { tree.open("tree", :read).outline().leaves }
+fn layout() -> List<Child> { outline_now().leaves }
 
 fn random_tree(edit rng: random.Rng, puts: Size) -> Model {
   tree.create("tree", 256)
@@ -63,11 +63,11 @@ fn expect_left_alone(good: Map<Int, List<u8>>) {
 }
 
 fn pages_in_use() -> Size {
-  outline = tree.open("tree", :read).outline()
+  outline = outline_now()
   1 + outline.branches.size + outline.leaves.size
 }
 
-fn branch_pages() -> Set<Size> { Set.of(tree.open("tree", :read).outline().branches) }
+fn branch_pages() -> Set<Size> { Set.of(outline_now().branches) }
 
 // What limits the file's growth in the next step.
 data Growth { file_pages: Size, branches: Set<Size>, most_in_use: Size }
@@ -98,12 +98,6 @@ fn expect_within_budget(run: Run, limit: Size?, ending: Ending, writes: Size) {
 // The ticket's limit, with the allowance that README.md gives. It shares no code with a run.
 fn expect_no_more_scattered(before: [Child], after: [Child]) {
   expect count_jumps(after) <= count_jumps(before) + (after.size - before.size).abs() + 5
-}
-
-fn count_jumps(leaves: [Child]) -> Size {
-  List
-    .filled_by(leaves.size, at => at > 0 and leaves[at].page != leaves[at - 1].page + 1)
-    .count(is_jump => is_jump)
 }
 
 // Makes a run, and checks the rules after each of its steps. Returns the number of steps.
@@ -246,13 +240,7 @@ test "an edit that fails between two steps happens completely or not at all" (
   var rng = random.new(seed), model = random_tree(edit rng, 150), run = settings.start(none)
   _ = run.finish(() => {
     expect scan() == model.scan()
-    var edited = copy model
-    Disk.failing_changes = [rng.below(40)]
-    _ = edited.edit_randomly(edit rng, 1000, 3, 3) catch io.Error(_) {}
-    Disk.failing_changes = []
-
-    if scan() != model.scan() { model = edited }
-    expect scan() == model.scan()
+    faults.edit_on_failing_disk(edit model, edit rng, ids: 1000, puts: 3, changes: rng.below(40))
   })
 
   _ = take run
@@ -391,7 +379,7 @@ test "runs never give up on leaves that the end of the file has room for" (
   ending = last_ending(goal, spare, 100)
   expect scan() == model.scan()
 
-  surveyed = Survey(tree.open("tree", :read).outline(), goal)
+  surveyed = Survey(outline_now(), goal)
   var last_settled_page = 0
   for at, leaf in surveyed.outline.leaves {
     if surveyed.is_settled[at] { last_settled_page = max(last_settled_page, leaf.page) }
@@ -488,23 +476,6 @@ test "runs come to an end, wherever the leaves are and however little each run c
   _ = expect_runs_to_end(settings, limit, samples.laid_out(blocks))
 }
 
-type Fault = power_cut | failed_change
-
-// Makes a run in which the disk goes wrong after this many changes, unless it ends first.
-fn faulty_run(settings: Settings, limit: Size, fault: Fault, changes: Size, seed: Int) {
-  match fault {
-    :power_cut => Disk.power_loss_after = changes
-    :failed_change => Disk.failing_changes = [changes]
-  }
-
-  writes_before = Disk.write_at.calls.size
-  _ = settings.start(limit).finish(() => {}) catch io.Error(_) {}
-  expect Disk.write_at.calls.size - writes_before <= limit
-
-  Disk.failing_changes = []
-  if fault == :power_cut { Disk.restart(seed) }
-}
-
 // Each run may have to undo the last one's commit, out of its own budget.
 test "runs that are cut short keep to their budgets, and later ones finish the job" (
   seed: u32,
@@ -515,8 +486,12 @@ test "runs that are cut short keep to their budgets, and later ones finish the j
   var rng = random.new(seed), model = random_tree(edit rng, 150)
   for _ in 0..8 {
     good = good_pages(settings)
-    before = layout()
-    faulty_run(settings, budget, fault, rng.below(budget), rng.below(1000))
+    (before, writes_before) = (layout(), Disk.write_at.calls.size)
+    fault.strike(changes: rng.below(budget), seed: rng.below(1000), () => {
+      _ = settings.start(budget).finish(() => {})
+    })
+
+    expect Disk.write_at.calls.size - writes_before <= budget
     expect scan() == model.scan()
     expect_left_alone(good)
     expect_no_more_scattered(before, layout())
@@ -525,22 +500,11 @@ test "runs that are cut short keep to their budgets, and later ones finish the j
   _ = expect_runs_to_end(settings, budget, model)
 }
 
-fn is_reported_damaged() -> Bool {
-  _ = scan() catch page.Damage(_) { return true }
-  false
-}
-
-// Whatever a run rewrites gets a new checksum and a new entry in its parent.
 test "a run never makes an old copy of a page pass for a good one" (seed: u32, settings: Settings) {
   var rng = random.new(seed), model = random_tree(edit rng, 100)
-  earlier = copy Fs.files["tree"]
-  model.edit_randomly(edit rng, 1000, 50, 200)
-
-  at = 256 * (1 + rng.below(earlier.size / 256 - 1))
-  io.open_to_write("tree").write_at(at, earlier[at..at + 256])
-  was_reported = is_reported_damaged()
-  _ = settings.start(none).finish(() => {}) catch page.Damage(_) { expect was_reported }
-  expect is_reported_damaged() == was_reported
+  faults.expect_old_page_never_passes(edit model, edit rng, ids: 1000, puts: 50, () => {
+    _ = settings.start(none).finish(() => {})
+  })
 }
 
 fn disk_accesses() -> Int { Disk.read_at.calls.size + Disk.write_at.calls.size }
@@ -665,7 +629,7 @@ type Loader = rising | falling | queue | anywhere | just_ahead
 
 // Returns the keys that arrive in one pause. `spots` are the old keys that they follow.
 fn Loader.keys(self, spots: [Text], pause: Size, count: Size, edit rng: random.Rng) -> List<Text> {
-  found = tree.open("tree", :read).outline()
+  found = outline_now()
   ahead =
     found.leaves.get((found.leaves.find_where(leaf => leaf.page == found.bookmark) else 0) + 1)
   List.filled_by(count, at => {

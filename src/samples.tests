@@ -2,11 +2,14 @@
 import io
 import random
 import sorted { SortedMap }
-import ./budget { Budget }
+import ./budget { Budget, OverBudget }
 import ./outline { Outline }
 import ./page { Branch, Child, Header, Key, Row }
 import ./survey { Goal, Survey }
 import ./tree { Tree }
+
+pub type SmallSpare = Int where 1 <= it <= 6
+pub type SmallRange = Int where 2 <= it <= 8
 
 // What a scan should return.
 pub type Model { pub rows: SortedMap<Key, List<u8>> = SortedMap() }
@@ -29,7 +32,7 @@ pub fn row_of(key: Str) -> Row { Row { key: copy key.bytes, value: List.filled(1
 pub fn change_tree(change: fn(edit Tree) fails page.Damage | io.Error | tree.Refusal) {
   var opened = tree.open("tree", :write), unlimited = Budget(none)
   change(edit opened)
-  opened.commit(edit unlimited)
+  opened.commit(edit unlimited) catch OverBudget(_) { panic("this budget has no limit") }
 }
 
 // Makes the puts and then the deletes in the model, and commits them to the tree.

@@ -1,17 +1,18 @@
 import io
 import random
 import system { FakeDisk }
+import ./checks { count_jumps, follows, outline_now }
 import ./defrag { Run }
+import ./faults { Fault }
 import ./journal
 import ./page { Child }
-import ./samples { Block, Model, scan }
+import ./samples { Block, Model, SmallRange, SmallSpare, scan }
 import ./survey { Goal, Survey }
 import ./tree
 
 with Fs, Disk, FileInfo, FileControl = FakeDisk.new()
 
 type SmallKeep = Int where 0 <= it <= 12
-type SmallSpare = Int where 1 <= it <= 6
 
 data Settings { keep: SmallKeep = 0, spare: SmallSpare = 3 }
 
@@ -19,20 +20,12 @@ fn Settings.start(self, limit: Size?) -> Shrink {
   Shrink(tree.open("tree", :write), @keep, @spare, limit)
 }
 
-fn outline_now() -> Outline { tree.open("tree", :read).outline() }
-
 fn free_pages(found: Outline) -> Int {
   found.page_count - 1 - found.branches.size - found.leaves.size
 }
 
 fn is_in_use(found: Outline, number: Int) -> Bool {
   found.branches.any(branch => branch == number) or found.leaves.any(leaf => leaf.page == number)
-}
-
-fn follows(leaves: [Child], at: Size) -> Bool { leaves[at].page == leaves[at - 1].page + 1 }
-
-fn count_jumps(found: Outline) -> Size {
-  List.filled_by(found.leaves.size, at => at > 0 and not follows(found.leaves, at)).count(it => it)
 }
 
 fn defragment(limit: Size?) {
@@ -78,7 +71,7 @@ fn checked_shrink(settings: Settings, limit: Size?, model: Model) -> Ending {
 
   ending = shrink.finish(() => {
     now = outline_now()
-    expect scan() == rows and count_jumps(now) <= count_jumps(before) + 5
+    expect scan() == rows and count_jumps(now.leaves) <= count_jumps(before.leaves) + 5
     expect end <= now.page_count <= last.page_count
       and Fs.files["tree"].size == now.page_count * 256
     expect now.page_count == end or is_in_use(now, now.page_count - 1)
@@ -275,11 +268,7 @@ test "an edit that fails between a shrink's steps happens completely or not at a
 ) {
   var rng = random.new(seed), model = purged_tree(edit rng)
   _ = shrink_among(settings, none, edit model, (edit rows) => {
-    var edited = copy rows
-    Disk.failing_changes = [rng.below(30)]
-    _ = edited.edit_randomly(edit rng, 300, 2, 3) catch io.Error(_) {}
-    Disk.failing_changes = []
-    if scan() != rows.scan() { rows = edited }
+    faults.edit_on_failing_disk(edit rows, edit rng, ids: 300, puts: 2, changes: rng.below(30))
   })
 }
 
@@ -326,8 +315,6 @@ test "a shrink ends, even if edits keep making new work for it" {
   })
 }
 
-type Fault = power_cut | failed_change
-
 // Each shrink may have to undo the last one's commit, out of its own budget.
 test "shrinks that are cut short keep the rows, and later ones finish the job" (
   seed: u32,
@@ -338,17 +325,13 @@ test "shrinks that are cut short keep the rows, and later ones finish the job" (
   first = outline_now()
   for _ in 0..8 {
     (before, limit, writes_before) = (outline_now(), rng.below(60), Disk.write_at.calls.size)
-    match fault {
-      :power_cut => Disk.power_loss_after = rng.below(40)
-      :failed_change => Disk.failing_changes = [rng.below(40)]
-    }
-
-    _ = settings.start(limit).finish(() => {}) catch io.Error(_) {}
-    Disk.failing_changes = []
-    if fault == :power_cut { Disk.restart(rng.below(1000)) }
+    fault.strike(changes: rng.below(40), seed: rng.below(1000), () => {
+      _ = settings.start(limit).finish(() => {})
+    })
 
     expect Disk.write_at.calls.size - writes_before <= limit
-    expect scan() == model.scan() and count_jumps(outline_now()) <= count_jumps(before) + 5
+    expect scan() == model.scan()
+      and count_jumps(outline_now().leaves) <= count_jumps(before.leaves) + 5
   }
 
   expect checked_shrink(settings, none, model) == :finished
@@ -356,28 +339,15 @@ test "shrinks that are cut short keep the rows, and later ones finish the job" (
   expect Fs.files["tree"].size == outline_now().page_count * 256
 }
 
-fn is_reported_damaged() -> Bool {
-  _ = scan() catch page.Damage(_) { return true }
-  false
-}
-
-// Whatever a shrink moves gets a new checksum and a new entry in its parent.
 test "a shrink never makes an old copy of a page pass for a good one" (
   seed: u32,
   settings: Settings,
 ) {
   var rng = random.new(seed), model = purged_tree(edit rng)
-  earlier = copy Fs.files["tree"]
-  model.edit_randomly(edit rng, 300, 30, 200)
-
-  at = 256 * (1 + rng.below(earlier.size / 256 - 1))
-  io.open_to_write("tree").write_at(at, earlier[at..at + 256])
-  was_reported = is_reported_damaged()
-  _ = settings.start(none).finish(() => {}) catch page.Damage(_) { expect was_reported }
-  expect is_reported_damaged() == was_reported
+  faults.expect_old_page_never_passes(edit model, edit rng, ids: 300, puts: 30, () => {
+    _ = settings.start(none).finish(() => {})
+  })
 }
-
-type SmallRange = Int where 2 <= it <= 8
 
 data Trimming { settings: Settings = Settings {}, range: SmallRange = 4 }
 
@@ -556,7 +526,7 @@ test "a run with a trim leaves no more jumps, and no longer a file, than one wit
   writes_before = Disk.write_at.calls.size
   (ending, _) = trimming_run(trimming, limit, () => { expect scan() == model.scan() })
   if limit is some(pages) { expect Disk.write_at.calls.size - writes_before <= pages }
-  expect count_jumps(outline_now()) <= count_jumps(plain)
+  expect count_jumps(outline_now().leaves) <= count_jumps(plain.leaves)
   expect Fs.files["tree"].size <= plain_bytes.size
 
   if plain_ending is :over_budget(_) {
@@ -594,7 +564,7 @@ test "a trim leaves a stopped shrink's slide for the next shrink" {
   expect checked_trim(Trimming {}, none, model) == :finished
   expect outline_now().page_count == page_count - 1 and tree.open("tree", :read).gap == gap
   expect checked_shrink(Settings {}, none, model) == :finished
-  expect count_jumps(outline_now()) == 0
+  expect count_jumps(outline_now().leaves) == 0
 }
 
 // The edits may settle leaves that the trim had planned to move.
@@ -665,17 +635,12 @@ test "runs that are cut short as they trim keep the rows, and a later trim finis
 
   for _ in 0..8 {
     (before, limit, writes_before) = (outline_now(), rng.below(60), Disk.write_at.calls.size)
-    match fault {
-      :power_cut => Disk.power_loss_after = rng.below(30)
-      :failed_change => Disk.failing_changes = [rng.below(30)]
-    }
-
-    _ = trimming.start(limit).finish(() => {}) catch io.Error(_) {}
-    Disk.failing_changes = []
-    if fault == :power_cut { Disk.restart(rng.below(1000)) }
+    fault.strike(changes: rng.below(30), seed: rng.below(1000), () => {
+      _ = trimming.start(limit).finish(() => {})
+    })
 
     expect Disk.write_at.calls.size - writes_before <= limit and scan() == model.scan()
-    expect count_jumps(outline_now()) <= count_jumps(before)
+    expect count_jumps(outline_now().leaves) <= count_jumps(before.leaves)
   }
 
   expect checked_trim(trimming, none, model) == :finished
@@ -687,14 +652,9 @@ test "a trim never makes an old copy of a page pass for a good one" (
   trimming: Trimming,
 ) {
   var rng = random.new(seed), model = purged_tree(edit rng)
-  earlier = copy Fs.files["tree"]
-  model.edit_randomly(edit rng, 300, 30, 200)
-
-  at = 256 * (1 + rng.below(earlier.size / 256 - 1))
-  io.open_to_write("tree").write_at(at, earlier[at..at + 256])
-  was_reported = is_reported_damaged()
-  _ = trimming.start(none).finish(() => {}) catch page.Damage(_) { expect was_reported }
-  expect is_reported_damaged() == was_reported
+  faults.expect_old_page_never_passes(edit model, edit rng, ids: 300, puts: 30, () => {
+    _ = trimming.start(none).finish(() => {})
+  })
 }
 
 // The edit fails at each of its changes to the disk in turn.
@@ -704,9 +664,9 @@ test "with nothing to give back, a trim leaves a whole journal, and cuts off any
   var journals = 0
   for change in 0..12 {
     io.save("tree", good)
-    Disk.failing_changes = [change]
-    samples.change_tree((edit opened) => opened.delete(model.scan()[37].key)) catch io.Error(_) {}
-    Disk.failing_changes = []
+    Fault.failed_change.strike(change, seed: 0, () => {
+      samples.change_tree((edit opened) => opened.delete(model.scan()[37].key))
+    })
 
     (bytes, rows, writes_before) = (copy Fs.files["tree"], scan(), Disk.write_at.calls.size)
     has_journal = not journal.read(io.open("tree")).is_empty()

@@ -1,6 +1,7 @@
 import io
 import random
 import system { FakeDisk }
+import ./faults { Fault }
 import ./page { Damage }
 import ./samples { Block, Model, key_of, scan }
 
@@ -185,9 +186,7 @@ test "an old header is reported if only a leaf gives it away" {
 test "after a killed edit, a damaged leaf stops only the edits that need it" {
   _ = samples.laid_out([Block { first_page: 1, rows: [10, 10] }])
   io.open_to_write("tree").write_at(256, "damage")
-  Disk.failing_changes = [each(0..10)]
-  _ = outgrow_header(100, 30) catch io.Error(_) { [] }
-  Disk.failing_changes = []
+  Fault.failed_change.strike(each(0..10), seed: 0, () => { _ = outgrow_header(100, 30) })
 
   _ = outgrow_header(200, 1)
   expect open("tree", :read).get(key_of(200)) is not none
