@@ -175,15 +175,15 @@ fn Run.allow_spares(edit self, edit holes: Holes) {
 }
 
 // Edits since the plan was made may have settled or flooded parts of a stretch. This returns the
-// first of the pieces that lie between those, and puts back the others.
+// first of the stretches that lie between those, and puts back the others.
 fn Run.movable_leaves(edit self, edit pass: Pass, stretch: Stretch) -> List<Child> {
   leaves = @tree.leaves_from(stretch.from, leaf => leaf.key <= stretch.last)
-  pieces = leaves
+  movable = leaves
     .split_where(leaf => leaf.key < stretch.from or not pass.can_move(leaf))
-    .filter(piece => not piece.is_empty())
+    .filter(between => not between.is_empty())
 
-  first = pieces.first() else return []
-  for piece in reverse pieces[1..] { pass.plan.put_back(stretch_of(piece)) }
+  first = movable.first() else return []
+  for later in reverse movable[1..] { pass.plan.put_back(stretch_of(later)) }
   first
 }
 

@@ -1,4 +1,4 @@
-// The stretches of the file that a run may write leaves to: every page but the header and the
+// The parts of the file that a run may write leaves to: every page but the header and the
 // settled leaves. What's in those pages now can be moved out of the way.
 import ./page { PageNumber }
 import ./survey { Survey }
@@ -28,7 +28,7 @@ pub spec fn marks_settled(is_fixed: [Bool], surveyed: Survey) -> Bool {
 }
 
 // `filled` has pages to leave out as well. What a pass has placed between floods may be too short
-// to be settled, and mustn't be moved out of the next piece's way.
+// to be settled, and mustn't be moved out of the next stretch's way.
 pub fn Holes.new(surveyed: Survey, filled: Set<PageNumber> = Set()) -> Holes {
   // No hole takes in the header or a settled leaf.
   claim every hole in result.all { hole.start > 0 }

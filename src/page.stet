@@ -2,7 +2,7 @@
 // branch or free. Numbers are little-endian.
 //
 //     any page   checksum:4 body padding
-//     header     magic:8 page_size:4 page_count:4 root:4 bookmark:4 generation:8 gap:4
+//     header     magic:8 page_size:4 page_count:4 root:4 bookmark:4 generation:8 slide_next:4
 //     leaf       0:1 count:2 (key_size:2 key value_size:2 value)...
 //     branch     level:1 count:2 (key_size:2 key page:4 used:2 first_row:2)...
 part page_proofs
@@ -43,9 +43,9 @@ pub data Header {
   page_size: PageSize,
   page_count: Size,
   root: PageNumber,
-  bookmark: PageNumber? = none,  // the last leaf that was placed in a range that's unfinished
-  generation: u64 = 0,           // changes with every commit
-  gap: PageNumber? = none,       // where a shrink that stopped partway through a slide was to go on
+  bookmark: PageNumber? = none,    // the last leaf that was placed in a range that's unfinished
+  generation: u64 = 0,             // changes with every commit
+  slide_next: PageNumber? = none,  // the page that a stopped shrink's slide fills next
 }
 
 pub type Damage = not_a_tree | bad_page(PageNumber) | bad_journal
@@ -297,7 +297,7 @@ pub fn Header.encode(self) -> List<u8> {
   image.put_le32(u32(@root))
   image.put_le32(u32(@bookmark else 0))
   image.put_le64(@generation)
-  image.put_le32(u32(@gap else 0))
+  image.put_le32(u32(@slide_next else 0))
   seal(0, @page_size, image)
 }
 
@@ -315,7 +315,7 @@ fn read_header(page_size: PageSize, fields: [u8]) -> Header {
   claim every header: Header {
     if header.page_size == page_size
         and header.bookmark != 0
-        and header.gap != 0
+        and header.slide_next != 0
         and header_fits(header)
         and fields.starts_with(header_fields(header)) {
       succeeds and result == header
@@ -327,10 +327,17 @@ fn read_header(page_size: PageSize, fields: [u8]) -> Header {
   root = input.le32()
   bookmark = page_or_none(input.le32())
   generation = input.le64()
-  Header { page_size, page_count, root, bookmark, generation, gap: page_or_none(input.le32()) }
+  Header {
+    page_size,
+    page_count,
+    root,
+    bookmark,
+    generation,
+    slide_next: page_or_none(input.le32()),
+  }
 }
 
-// Files from before there was a `gap` have padding there, which is zeros too.
+// Files from before there was a `slide_next` have padding there, which is zeros too.
 fn page_or_none(stored: u32) -> PageNumber? {
   if stored == 0 { none } else { stored }
 }

@@ -17,7 +17,7 @@ test "a leaf, a branch and a header read back" {
     root: 3,
     bookmark: 9,
     generation: 1 << 40,
-    gap: 5,
+    slide_next: 5,
   }
 
   expect decode_header(header.encode()) == header
@@ -40,7 +40,7 @@ test "the format stays as it is" {
   expect encode_leaf(2, 256, rows) == padded("cc2d558a00010001006b050076616c7565")
 }
 
-test "a header from before there were shrinks has no gap" {
+test "a header from before there were shrinks has no slide under way" {
   image = padded("2c6cbc234c4541464f5244310001000003000000010000000000000001")
   expect decode_header(image) == Header { page_size: 256, page_count: 3, root: 1, generation: 1 }
 }

@@ -29,9 +29,9 @@ pub proof fn branch_reads_back(number: PageNumber, page_size: PageSize, branch: 
   }
 }
 
-// Page 0 is the header's own, so it's never the bookmark or the gap.
+// Page 0 is the header's own, so it's never the bookmark or a slide's next page.
 pub proof fn header_reads_back(header: Header) {
-  require header.bookmark != 0, header.gap != 0
+  require header.bookmark != 0, header.slide_next != 0
   claim if header.encode() returns image { decode_header(image) == header }
 }
 
@@ -73,7 +73,7 @@ spec fn header_fields(header: Header) -> List<u8> {
     + le32_bytes(header.root)
     + le32_bytes(header.bookmark else 0)
     + header.generation.le_bytes()
-    + le32_bytes(header.gap else 0)
+    + le32_bytes(header.slide_next else 0)
 }
 
 spec fn header_bytes(header: Header) -> List<u8> {
@@ -110,5 +110,5 @@ spec fn header_fits(header: Header) -> Bool {
   header.page_count < 1 << 32
     and header.root < 1 << 32
     and (header.bookmark else 0) < 1 << 32
-    and (header.gap else 0) < 1 << 32
+    and (header.slide_next else 0) < 1 << 32
 }

@@ -1,6 +1,6 @@
 // The order in which a run takes the ranges: worst first, but with neighbors joined if the budget
-// covers them all, since each separate piece costs a scan one more jump. A range that an earlier
-// run had only just begun comes before any other.
+// covers them all, since each one that goes alone costs a scan one more jump. A range that an
+// earlier run had only just begun comes before any other.
 import ./budget { Budget }
 import ./ranges { Range }
 import ./step { Stretch }
@@ -39,7 +39,7 @@ pub fn Plan.new(surveyed: Survey, spare: Size) -> Plan {
   }
 
   var waiting = Deque<Planned>()
-  for planned in (separate + join_neighbors(to_join)).sorted_by(piece => piece.rank) {
+  for planned in (separate + join_neighbors(to_join)).sorted_by(one => one.rank) {
     waiting.push_back(planned)
   }
 
@@ -73,18 +73,18 @@ fn Plan.take_affordable(edit self, budget: Budget) -> List<Planned> {
   taken
 }
 
-fn join_neighbors(pieces: [Planned]) -> List<Planned> {
+fn join_neighbors(apart: [Planned]) -> List<Planned> {
   var joined = List<Planned>()
-  for piece in pieces.sorted_by(piece => piece.span.start) {
-    if edit joined.last() is some(last) and last.span.end == piece.span.start {
-      last.rank = min(last.rank, piece.rank)
-      last.cost += piece.cost
-      last.span.end = piece.span.end
-      last.stretch.last = piece.stretch.last
+  for planned in apart.sorted_by(one => one.span.start) {
+    if edit joined.last() is some(last) and last.span.end == planned.span.start {
+      last.rank = min(last.rank, planned.rank)
+      last.cost += planned.cost
+      last.span.end = planned.span.end
+      last.stretch.last = planned.stretch.last
     } else {
-      joined.push(piece)
+      joined.push(planned)
     }
   }
 
-  joined.sorted_by(piece => piece.rank)
+  joined.sorted_by(one => one.rank)
 }

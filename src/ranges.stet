@@ -1,4 +1,5 @@
-// Cuts the leaves that aren't settled into key ranges, and ranks them.
+// Cuts the leaves that aren't settled into key ranges, and ranks them. survey.stet says how a
+// range differs from a span, a gap and an extent.
 import ./page { Child }
 import ./survey { Goal, Span, Survey }
 
@@ -31,20 +32,20 @@ fn measure(leaves: [Child], span: Span) -> Range {
   }
 }
 
-// Each piece has enough rows to be repacked into a long extent, unless it's the whole gap. Either
+// Each span has enough rows to be repacked into a long extent, unless it's the whole gap. Either
 // way, it's settled afterward, and no later run does the work again.
 fn cut(leaves: [Child], goal: Goal, gap: Span) -> List<Span> {
   least = goal.range * goal.target
-  var pieces = List<Span>(), start = gap.start, bytes = 0
+  var spans = List<Span>(), start = gap.start, bytes = 0
   var remaining = bytes_in(leaves[gap.start..gap.end])
   for at in gap.start..gap.end {
     bytes += leaves[at].used
     remaining -= leaves[at].used
     if bytes > least and remaining > least {
-      pieces.push(Span { start, end: at + 1 })
+      spans.push(Span { start, end: at + 1 })
       (start, bytes) = (at + 1, 0)
     }
   }
 
-  pieces + [Span { start, end: gap.end }]
+  spans + [Span { start, end: gap.end }]
 }

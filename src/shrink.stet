@@ -27,7 +27,7 @@ pub type Shrink {
 // One way through the file: the rest of a slide that's under way, then the pages that can fill
 // holes, and then a slide for the leaves that are still past the new end.
 type Pass {
-  gap: PageNumber?,  // during a slide, the page that it fills next
+  slide_next: PageNumber?,  // during a slide, the page that it fills next
   has_begun_slide: Bool = false,
   saw_edits: Bool = false,
   pacing: Pacing = :each_step,
@@ -76,7 +76,7 @@ pub fn Shrink.finish<E>(edit self, pause: fn() fails E) -> Ending {
   for _ in 0..2 {
     invariant pays_for_writes(old @budget, @budget)
 
-    var pass = Pass { gap: @gap_to_resume() }
+    var pass = Pass { slide_next: @slide_to_resume() }
     @make_pass(edit pass, pause) catch OverBudget(refusal) { return :over_budget(refusal.needed) }
     if not pass.saw_edits { break }
   }
@@ -143,26 +143,27 @@ fn Shrink.make_pass<E>(edit self, edit pass: Pass, pause: fn() fails E) {
 
 // With no budget, a stopped slide is taken up from far enough back to be the only one, so that no
 // leaf moves twice.
-fn Shrink.gap_to_resume(self) -> PageNumber? {
-  gap = try @tree.gap
-  if @budget.limit is not none { return gap }
-  min(gap, try Layout(@outline(), @keep).slide_start())
+fn Shrink.slide_to_resume(self) -> PageNumber? {
+  next = try @tree.slide_next
+  if @budget.limit is not none { return next }
+  min(next, try Layout(@outline(), @keep).slide_start())
 }
 
-// A slide that's under way comes first. It has split a range in two, which filling its gap would
-// keep apart, and starting over for each page that's freed behind it might never reach the end.
+// A slide that's under way comes first. It has split a range in two, which filling the hole between
+// would keep apart, and starting over for each page that's freed behind it might never reach the
+// end.
 fn Pass.next_moves(edit self, layout: Layout) -> List<Move> {
-  if @gap is some(gap) {
-    rest = layout.slide(gap)
+  if @slide_next is some(next) {
+    rest = layout.slide(next)
     if not rest.is_empty() { return rest }
-    @gap = none
+    @slide_next = none
   }
 
   fills = layout.fill_holes()
   if not fills.is_empty() or @has_begun_slide { return fills }
 
   start = layout.slide_start() else return []
-  @gap = start
+  @slide_next = start
   @has_begun_slide = true
   layout.slide(start)
 }
@@ -183,8 +184,8 @@ fn Shrink.move<E>(
     invariant pays_for_writes(old @budget, @budget)
 
     pass.pacing.begin_step()
-    rest = rest[@commit_step(rest, end, is_slide: pass.gap is not none)..]
-    pass.gap = @tree.gap
+    rest = rest[@commit_step(rest, end, is_slide: pass.slide_next is not none)..]
+    pass.slide_next = @tree.slide_next
     if pass.pacing.is_pause_due(@budget.spent) and @tree.give_way(pause) { return true }
     if rest.is_empty() { return false }
   }
@@ -200,7 +201,7 @@ fn Shrink.commit_step(edit self, moves: [Move], end: Size, is_slide: Bool) -> Si
     relocate(edit @tree, moves[..count])
     cut = @tree.edit_space((edit space) => space.cut_toward(end))
     if not @is_trim() {
-      @tree.gap = if is_slide { moves.get(count)?.to } else { none }
+      @tree.slide_next = if is_slide { moves.get(count)?.to } else { none }
     }
 
     @tree.commit(edit @budget) catch OverBudget(refusal) {

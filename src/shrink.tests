@@ -206,7 +206,7 @@ test "after a stop and some edits, a shrink with no budget moves no leaf twice" 
 test "a shrink with no budget goes back for a page that was freed behind a stopped one" {
   var model = samples.laid_out([Block { first_page: 9, rows: List.filled(30, 2) }])
   expect checked_shrink(Settings {}, 60, model) is :over_budget(_)
-  expect tree.open("tree", :read).gap is not none
+  expect tree.open("tree", :read).slide_next is not none
 
   empty_leaf(edit model, 1)
   expect checked_shrink(Settings {}, none, model) == :finished
@@ -557,12 +557,13 @@ test "repacking and trimming don't keep undoing each other's work" (
 test "a trim leaves a stopped shrink's slide for the next shrink" {
   model = samples.laid_out([Block { first_page: 9, rows: List.filled(30, 10) }])
   expect checked_shrink(Settings {}, 60, model) is :over_budget(_)
-  gap = tree.open("tree", :read).gap else panic("a slide is under way")
+  slide_next = tree.open("tree", :read).slide_next else panic("a slide is under way")
   add_free_tail(1)
 
   page_count = outline_now().page_count
   expect checked_trim(Trimming {}, none, model) == :finished
-  expect outline_now().page_count == page_count - 1 and tree.open("tree", :read).gap == gap
+  expect outline_now().page_count == page_count - 1
+    and tree.open("tree", :read).slide_next == slide_next
   expect checked_shrink(Settings {}, none, model) == :finished
   expect count_jumps(outline_now().leaves) == 0
 }

@@ -1,4 +1,15 @@
 // Measures how scattered and how empty the leaves are, and finds those that have to be left alone.
+//
+// These words all mean leaves that come one after another in key order, here and in other modules:
+// - A *span* is any such leaves, named by their positions in one survey.
+// - A *stretch* is any such leaves, named by their keys, which still hold after a step or an edit.
+// - An *extent* is leaves that are full enough and in consecutive pages. One of at least `--range`
+//   leaves is *settled*, so a run leaves it alone.
+// - A *gap* is all the leaves between one settled leaf and the next, or an end of the tree.
+// - A *range* is one of the spans that a gap is cut into for ranking, with its bytes and jumps. It
+//   has enough rows to make a settled extent, unless it's the whole gap.
+// - A *piece* is what a trim moves whole: as many leaves as are in consecutive pages, however full
+//   they are, or else one branch.
 import ./outline { Outline }
 import ./page { Child }
 import ./scatter
@@ -41,7 +52,7 @@ spec fn is_ordered_and_full(leaves: [Child], enough: Int, start: Int, end: Int) 
     }
 }
 
-// Every such stretch that's a range long, among the first `count` leaves, is marked.
+// Every such span that's a range long, among the first `count` leaves, is marked.
 spec fn marks_good_ranges(marks: [Bool], leaves: [Child], goal: Goal, count: Int) -> Bool {
   marks.size == leaves.size and every start in 0..=count - goal.range {
     if is_ordered_and_full(leaves, goal.enough, start, start + goal.range) {
@@ -90,8 +101,7 @@ fn is_full_enough(leaves: [Child], goal: Goal, at: Size) -> Bool {
   at == leaves.size - 1 or leaves[at].used + leaves[at + 1].first_row > goal.enough
 }
 
-// An extent is a stretch of leaves that are full enough, with no jump between them. This says which
-// leaves are in one that's at least a range long.
+// Says which leaves are in an extent that's at least a range long.
 fn in_long_extent(leaves: [Child], goal: Goal) -> List<Bool> {
   claim marks_good_ranges(result, leaves, goal, leaves.size)
 
@@ -132,7 +142,7 @@ fn started_extent(outline: Outline, goal: Goal, is_settled: [Bool]) -> Span? {
   Span { start, end: last + 1 }
 }
 
-// Returns the longest stretches of leaves that aren't settled.
+// Returns the longest spans of leaves that aren't settled.
 pub fn gaps(is_settled: [Bool]) -> List<Span> {
   var found = List<Span>(), start = 0
   for at in 0..=is_settled.size {

@@ -15,7 +15,7 @@ pub type Tree {
   pager: Pager,
   root: PageNumber,
   pub bookmark: PageNumber?,                  // kept in the header for the defragmenter
-  pub gap: PageNumber?,                       // likewise, for shrinks
+  pub slide_next: PageNumber?,                // likewise, for shrinks
   branches: Map<PageNumber, Branch> = Map(),  // every branch that has been read or changed
   changed_branches: Set<PageNumber> = Set(),
   changed_leaves: Map<PageNumber, List<Row>> = Map(),
@@ -45,7 +45,12 @@ pub fn open(path: Path, access: Access) -> Tree {
   if access == :write { check_header(opened) }
 
   header = opened.header
-  Tree { root: header.root, bookmark: header.bookmark, gap: header.gap, pager: opened }
+  Tree {
+    root: header.root,
+    bookmark: header.bookmark,
+    slide_next: header.slide_next,
+    pager: opened,
+  }
 }
 
 // A file is longer than its header says after a kill, and also if the header is an old copy. Only
@@ -116,7 +121,13 @@ pub fn Tree.commit(edit self, edit budget: Budget) {
     pages.push(PageImage { number, image })
   }
 
-  header = page.Header { ..@pager.header, page_count, root: @root, bookmark: @bookmark, gap: @gap }
+  header = page.Header {
+    ..@pager.header,
+    page_count,
+    root: @root,
+    bookmark: @bookmark,
+    slide_next: @slide_next,
+  }
 
   // allow(slow-guard): It's one comparison for each page that's written.
   @pager.commit(header, pages, @space?.taken else Set(), edit budget)
@@ -136,7 +147,7 @@ pub fn Tree.would_write(self, is_wanted: fn(PageNumber) -> Bool) -> Bool {
 pub fn Tree.discard(edit self) {
   @root = @pager.header.root
   @bookmark = @pager.header.bookmark
-  @gap = @pager.header.gap
+  @slide_next = @pager.header.slide_next
   @branches.clear()
   @changed_branches.clear()
   @changed_leaves.clear()

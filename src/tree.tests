@@ -91,10 +91,10 @@ test "a discarded change leaves nothing for the next commit" {
   var opened = open("tree", :write), budget = Budget(none)
   for id in 0..200 { opened.put(Row { key: key_of(id), value: [] }) }
   opened.bookmark = 2
-  opened.gap = 2
+  opened.slide_next = 2
   opened.discard()
   opened.commit(edit budget)
-  expect opened.outline() == before and opened.pager.header.gap is none
+  expect opened.outline() == before and opened.pager.header.slide_next is none
 }
 
 test "an old copy of a leaf is damage" {
