@@ -95,7 +95,7 @@ fn expect_within_budget(run: Run, limit: Size?, ending: Ending, writes: Size) {
   if ending is :over_budget(needed) { expect limit is some(pages) and writes + needed > pages }
 }
 
-// The ticket's limit, with the allowance that README.md gives. It shares no code with a run.
+// The limit on jumps, with the allowance that README.md gives. It shares no code with a run.
 fn expect_no_more_scattered(before: [Child], after: [Child]) {
   expect count_jumps(after) <= count_jumps(before) + (after.size - before.size).abs() + 5
 }
@@ -184,8 +184,8 @@ test "a small budget goes to the worst range" {
   expect repacked.all(leaf => samples.key_of(480) <= leaf.key <= samples.key_of(720))
 }
 
-// Does the same with random edits after most of the steps. The pages that they write or add to the
-// file aren't the run's.
+// Makes a run with random edits after most of its steps, and checks the rules after each. The pages
+// that the edits write or add to the file aren't the run's.
 fn checked_run_with_edits(
   settings: Settings,
   limit: Size?,

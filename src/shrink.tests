@@ -63,7 +63,7 @@ fn expect_order_kept(before: Outline, after: Outline) {
   }
 }
 
-// Makes a shrink with no edits, and checks the ticket's rules after each step and at its end.
+// Makes a shrink with no edits, and checks the rules after each step and at its end.
 fn checked_shrink(settings: Settings, limit: Size?, model: Model) -> Ending {
   (before, rows, writes_before) = (outline_now(), model.scan(), Disk.write_at.calls.size)
   end = min(before.page_count - free_pages(before) + settings.keep, before.page_count)
