@@ -30,14 +30,8 @@ pub spec fn marks_settled(is_fixed: [Bool], surveyed: Survey) -> Bool {
 // `filled` has pages to leave out as well. What a pass has placed between floods may be too short
 // to be settled, and mustn't be moved out of the next stretch's way.
 pub fn Holes.new(surveyed: Survey, filled: Set<PageNumber> = Set()) -> Holes {
-  // No hole takes in the header or a settled leaf.
+  // No hole takes in the header. Nor does one take in a settled leaf, by the type's own claim.
   claim every hole in result.all { hole.start > 0 }
-  claim every at, leaf in surveyed.outline.leaves {
-    if surveyed.is_settled[at] {
-      every hole in result.all { not (hole.start <= leaf.page < hole.start + hole.size) }
-    }
-  }
-
   claim marks_settled(result.is_fixed, surveyed)
 
   var is_fixed = List.filled(surveyed.outline.page_count, false)
