@@ -4,6 +4,7 @@
 // keep leaves full or in order, which is the defragmenter's job.
 import ./budget { Budget }
 import ./journal { PageImage }
+import ./leftovers
 import ./outline { Outline }
 import ./page { Branch, Child, PageNumber, PageSize, Row }
 import ./page_set { PageSet }
@@ -42,7 +43,7 @@ pub fn create(path: Path, page_size: PageSize) {
 
 pub fn open(path: Path, access: Access) -> Tree {
   opened = pager.open(path, access)
-  if access == :write { check_header(opened) }
+  if access == :write { leftovers.check_tree_before_cut(opened) }
 
   header = opened.header
   Tree {
@@ -50,19 +51,6 @@ pub fn open(path: Path, access: Access) -> Tree {
     bookmark: header.bookmark,
     slide_next: header.slide_next,
     pager: opened,
-  }
-}
-
-// A file is longer than its header says after a kill, and also if the header is an old copy. Only
-// the tree can tell which, so it has to be sound before the rest is cut off. An old header may name
-// an old copy of the root, which only the leaves give away, so they're read too if rows are at
-// stake.
-fn check_header(opened: Pager) {
-  if not opened.has_leftovers() { return }
-
-  found = outline.read(opened)
-  if opened.has_stray_node() {
-    found.scan(opened, _ => {})
   }
 }
 
@@ -160,7 +148,7 @@ pub fn Tree.give_way<E>(edit self, wait: fn() fails E) -> Bool {
   @pager.unlock()
   wait()
   was_changed = @pager.relock()
-  check_header(@pager)
+  leftovers.check_tree_before_cut(@pager)
   if was_changed { @discard() }
   was_changed
 }
