@@ -1,7 +1,10 @@
 // A B+ tree of rows, whose changes stay in memory until `commit`.
 //
 // A leaf that overflows is split in half, and one that empties is removed. Nothing else is done to
-// keep leaves full or in order, which is the defragmenter's job.
+// keep leaves full or in order, which is the defragmenter's job. What only that needs is in the two
+// parts.
+part tree_moves, tree_packing
+
 import ./budget { Budget }
 import ./journal { PageImage }
 import ./leftovers
@@ -204,140 +207,6 @@ fn Tree.key_after(self, path: [Turn]) -> page.Key? {
   }
 
   none
-}
-
-// Moves the node in `from` to a page that the caller has taken, or whose leaf it's about to
-// replace. Its old page is then the caller's.
-pub fn Tree.move_page(edit self, take node: page.Node, from: PageNumber, to: PageNumber) {
-  if from == @root and node is :branch(root) {
-    @forget(from)
-    return @store_root(to, root)
-  }
-
-  parents = @path_above(node, from)
-  @forget(from)
-  entries = match take node {
-    :leaf(rows) => @store_rows(to, rows)
-    :branch(branch) => @store_branch(to, branch)
-  }
-
-  @replace_child(parents, entries)
-}
-
-// Finds the entry for the node in this page. An old copy of some other node has none.
-fn Tree.path_above(edit self, node: page.Node, number: PageNumber) -> List<Turn> {
-  var path = @path_to(match node {
-    :leaf(rows) => rows[0].key
-    :branch(branch) => branch.children.first()?.key else fail page.Damage.bad_page(number)
-  })
-
-  if node is :branch(_) {
-    path.truncate(
-      path.find_where(turn => turn.page == number) else fail page.Damage.bad_page(number)
-    )
-  }
-
-  if @child_at(path)?.page != number { fail page.Damage.bad_page(number) }
-  path
-}
-
-pub fn Tree.node(edit self, number: PageNumber) -> page.Node {
-  if @branches.get(number) is some(branch) { return :branch(branch) }
-  if @changed_leaves.get(number) is some(rows) { return :leaf(rows) }
-
-  node = outline.read_node(@pager, number)
-  if node is :leaf(rows) {
-    path = @path_to(rows[0].key)
-    outline.check_leaf(number, rows, @child_at(path), @key_after(path))
-  }
-
-  node
-}
-
-// Puts new leaves in place of consecutive old ones. Each goes in one of their pages, or in a page
-// that the caller has taken. Of their pages, those in `vacated` are released.
-pub fn Tree.replace_leaves(
-  edit self,
-  outgoing: [Child],
-  take incoming: Map<PageNumber, List<Row>>,
-  vacated: PageSet,
-) {
-  for leaf in outgoing[1..] { @replace_child(@path_to(leaf.key), []) }
-  for leaf in outgoing {
-    if vacated.has(leaf.page) { @release(leaf.page) }
-  }
-
-  var entries = List<Child>()
-  for number, rows in incoming { entries += @store_rows(number, rows) }
-  @replace_child(@path_to(outgoing[0].key), entries)
-}
-
-// Packs the branches that have changed above and beside this key into as few pages as they can
-// take. The branch before them is filled too, since it has any room that the last packing left.
-pub fn Tree.pack_branches(edit self, around: [u8]) {
-  var level = 1
-  while level < @path_to(around).size {
-    var key = @key_before_changes(around, level)
-    while @fill_branch(key, level) is some(next) { key = next }
-    level += 1
-  }
-
-  @drop_added_pages()
-}
-
-// Goes back through the branches at one level, and returns a key in the first that hasn't changed.
-fn Tree.key_before_changes(edit self, from: [u8], level: Size) -> page.Key {
-  var key = copy from
-  loop {
-    path = @path_to(key)
-    number = path[path.size - level].page
-    if not @changed_branches.has(number) { return key }
-    key = @leaf_before(@branches[number].children[0].key)?.key else return key
-  }
-}
-
-// Gives the branch at this level above `key` as many of the next one's children as it can hold, if
-// that one has changed. Returns a key in the branch to fill next: the same one, if it took them
-// all.
-fn Tree.fill_branch(edit self, key: [u8], level: Size) -> page.Key? {
-  path = @path_to(key)
-  depth = path.size - level
-  next_key = try @key_after(path[..depth])
-  next_path = @path_to(next_key)
-  (number, next_number) = (path[depth].page, next_path[depth].page)
-  if not @changed_branches.has(next_number) { return none }
-
-  var used = @branches[number].children.sum(child => child.size()), count = 0
-  for child in @branches[next_number].children {
-    used += child.size()
-    if used > page.capacity(@page_size()) { break }
-    count += 1
-  }
-
-  if count == 0 { return next_key }
-
-  var moved = copy @branches[next_number].children
-  rest = Branch { level, children: moved.split_off(count) }
-  key_to_fill = rest.children.first()?.key else moved[0].key
-  @branches[number].children.append(moved)
-  @changed_branches.add(number)
-  @replace_child(next_path[..depth], @store_branch(next_number, rest))
-  key_to_fill
-}
-
-// Splits may have lengthened the file for branches that packing has since emptied. This moves the
-// last branches to those pages, so that the commit adds no more than it needs.
-fn Tree.drop_added_pages(edit self) {
-  committed = @page_count()
-  for from in reverse committed..@edit_space((edit space) => space.page_count) {
-    to = @edit_space((edit space) => space.free.lowest()) else break
-    if to < from and @branches.has(from) {
-      @move_page(:branch(@branches[from]), from, @allocate())
-      @release(from)
-    }
-  }
-
-  _ = @edit_space((edit space) => space.cut_toward(committed))
 }
 
 // Like `rows`, but with no copy. The caller has to store the leaf again.
