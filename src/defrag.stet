@@ -170,8 +170,7 @@ fn Run.make_pass<E>(edit self, edit pass: Pass, pause: fn() fails E) {
 
 // The file may only grow until it has the spare pages.
 fn Run.allow_spares(edit self, edit holes: Holes) {
-  (page_count, in_use) = @tree.edit_space((edit space) => (space.page_count, space.pages_in_use()))
-  holes.extend_to(max(page_count, in_use + @spare))
+  holes.extend_to(max(@tree.page_count(), @tree.pages_in_use() + @spare))
 }
 
 // Edits since the plan was made may have settled or flooded parts of a stretch. This returns the

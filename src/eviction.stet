@@ -3,7 +3,6 @@
 import ./page { Child, PageNumber }
 import ./page_set { PageSet }
 import ./scatter { Neighbors }
-import ./space { Space }
 import ./tree { Tree }
 
 // Takes `count` consecutive pages, and moves out everything in them but the outgoing leaves.
@@ -25,7 +24,7 @@ pub fn make_way(
   leaving = Set.of(outgoing.map(leaf => leaf.page))
   var occupied = List<PageNumber>()
   for number in first_page..first_page + count {
-    was_free = tree.edit_space((edit space) => space.claim_page(number))
+    was_free = tree.claim_page(number)
     if not was_free and not leaving.has(number) { occupied.push(number) }
   }
 
@@ -53,7 +52,7 @@ fn move_aside(edit tree: Tree, number: PageNumber, edit vacated: PageSet) -> Int
     :branch(_) => Neighbors {}
   }
 
-  home = tree.edit_space((edit space) => take_home(edit space, edit vacated, number, around))
+  home = take_home(edit tree, edit vacated, number, around)
   tree.move_page(node, number, home)
   around.jumps_added([number], [home])
 }
@@ -61,28 +60,26 @@ fn move_aside(edit tree: Tree, number: PageNumber, edit vacated: PageSet) -> Int
 // A leaf follows the previous one if it can. Otherwise, if the next leaf is about to follow it, it
 // begins the longest block that there is. What's in order with nothing just takes a spare page.
 fn take_home(
-  edit space: Space,
+  edit tree: Tree,
   edit vacated: PageSet,
   from: PageNumber,
   around: Neighbors,
 ) -> PageNumber {
-  if around.previous is some(previous) and take_page(edit space, edit vacated, previous + 1) {
+  if around.previous is some(previous) and take_page(edit tree, edit vacated, previous + 1) {
     return previous + 1
   }
 
   // A vacated block wins a tie, since the next step is likely to extend it.
-  longest = [vacated.longest(), space.free.longest()]
+  longest = [vacated.longest(), tree.longest_free_block()]
     .filter_map(block => block)
     .min_by(block => -block.size)
   if around.next == from + 1 and longest is some(block) {
-    if take_page(edit space, edit vacated, block.first) { return block.first }
+    if take_page(edit tree, edit vacated, block.first) { return block.first }
   }
 
-  space.take_highest()
+  tree.take_spare()
 }
 
-// The file only grows when no page is free.
-fn take_page(edit space: Space, edit vacated: PageSet, number: PageNumber) -> Bool {
-  vacated.remove(number)
-    or ((number < space.page_count or space.free.size == 0) and space.claim_page(number))
+fn take_page(edit tree: Tree, edit vacated: PageSet, number: PageNumber) -> Bool {
+  vacated.remove(number) or tree.claim_spare(number)
 }

@@ -199,7 +199,7 @@ fn Shrink.commit_step(edit self, moves: [Move], end: Size, is_slide: Bool) -> Si
   loop {
     count = count_within(moves, @step_size)
     relocate(edit @tree, moves[..count])
-    cut = @tree.edit_space((edit space) => space.cut_toward(end))
+    cut = @tree.cut_toward(end)
     if not @is_trim() {
       @tree.slide_next = if is_slide { moves.get(count)?.to } else { none }
     }
@@ -232,13 +232,11 @@ fn count_within(moves: [Move], pages: Size) -> Size {
 // Each page goes to a free one, or to one that an earlier move has left.
 fn relocate(edit tree: Tree, moves: [Move]) {
   // A bookmark that edits have left on a free page mustn't come to mark the leaf that's put there.
-  if tree.bookmark is some(marked) and tree.edit_space((edit space) => space.free.has(marked)) {
-    tree.bookmark = none
-  }
+  if tree.bookmark is some(marked) and tree.is_free(marked) { tree.bookmark = none }
 
   var vacated = Set<PageNumber>()
   for move in moves.flat_map(whole => whole.page_by_page()) {
-    if not vacated.has(move.to) and not tree.edit_space((edit space) => space.claim_page(move.to)) {
+    if not vacated.has(move.to) and not tree.claim_page(move.to) {
       panic("a shrink writes over no page that's in use")
     }
 
@@ -250,5 +248,5 @@ fn relocate(edit tree: Tree, moves: [Move]) {
     if tree.bookmark == move.from { tree.bookmark = move.to }
   }
 
-  for number in vacated { tree.edit_space((edit space) => space.release(number)) }
+  for number in vacated { tree.release(number) }
 }

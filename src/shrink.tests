@@ -482,9 +482,7 @@ test "trims with budgets get the job done" (seed: u32, trimming: Trimming, budge
 // Adds free pages at the file's end, as a purge of the rows there would.
 fn add_free_tail(pages: Size) {
   samples.change_tree((edit opened) => {
-    for _ in 0..pages {
-      _ = opened.edit_space((edit space) => space.claim_page(space.page_count))
-    }
+    for at in 0..pages { _ = opened.claim_page(opened.page_count() + at) }
   })
 }
 

@@ -100,7 +100,7 @@ pub fn place(
 
   if not leftover.is_empty() {
     var home = outgoing[outgoing.size - 1].page
-    if incoming.has(home) { home = take_spare(edit tree) }
+    if incoming.has(home) { home = tree.take_spare() }
     if incoming.has(home) { panic("a page that a step fills isn't spare") }
     incoming[home] = leftover
   }
@@ -154,8 +154,4 @@ spec fn were_read(entries: [Child], contents: [List<Row>]) -> Bool {
   entries.size == contents.size and every at, entry in entries {
     any Tree.rows(_, leaf) returned rows { leaf == entry and rows == contents[at] }
   }
-}
-
-fn take_spare(edit tree: Tree) -> PageNumber {
-  tree.edit_space((edit space) => space.take_highest())
 }

@@ -5,6 +5,7 @@
 // parts.
 part tree_moves, tree_packing
 
+import io
 import ./budget { Budget }
 import ./journal { PageImage }
 import ./leftovers
@@ -23,7 +24,7 @@ pub type Tree {
   branches: Map<PageNumber, Branch> = Map(),  // every branch that has been read or changed
   changed_branches: Set<PageNumber> = Set(),
   changed_leaves: Map<PageNumber, List<Row>> = Map(),
-  space: Space? = none,  // not worked out until it's needed, as most edits don't need it
+  known_space: Space? = none,  // not worked out until it's needed, as most edits don't need it
 }
 
 pub type Refusal = row_too_large(max_bytes: Size) | too_many_pages
@@ -99,7 +100,7 @@ pub fn Tree.delete(edit self, key: [u8]) {
 }
 
 pub fn Tree.commit(edit self, edit budget: Budget) {
-  page_count = @space?.page_count else @pager.header.page_count
+  page_count = @known_space?.page_count else @pager.header.page_count
   if page_count > page.max_page_count { fail Refusal.too_many_pages }
 
   var pages = List<PageImage>()
@@ -121,10 +122,10 @@ pub fn Tree.commit(edit self, edit budget: Budget) {
   }
 
   // allow(slow-guard): It's one comparison for each page that's written.
-  @pager.commit(header, pages, @space?.taken else Set(), edit budget)
+  @pager.commit(header, pages, @known_space?.taken else Set(), edit budget)
   @changed_leaves.clear()
   @changed_branches.clear()
-  if edit @space is some(space) { space.note_commit() }
+  if edit @known_space is some(space) { space.note_commit() }
 }
 
 pub fn Tree.cut_leftovers(self) { @pager.cut_leftovers() }
@@ -142,7 +143,7 @@ pub fn Tree.discard(edit self) {
   @branches.clear()
   @changed_branches.clear()
   @changed_leaves.clear()
-  @space = none
+  @known_space = none
 }
 
 // Lets others use the file during `wait`, which has to follow a commit. Returns true if they
@@ -335,20 +336,41 @@ fn middle(sizes: [Size]) -> Size {
   at
 }
 
-pub fn Tree.edit_space<R: Owned>(edit self, change: fn(edit Space) -> R) -> R {
-  if @space is none { @space = Space(@outline()) }
-  edit space = @space else panic("the free pages were just worked out")
-  change(edit space)
+// The free pages, as the changes so far have left them. Other modules use the methods below.
+fn Tree.space(edit self) -> edit Space fails io.Error | page.Damage {
+  if @known_space is none { @known_space = Space(@outline()) }
+  @known_space else panic("the free pages were just worked out")
 }
 
-pub fn Tree.pages_in_use(edit self) -> Size { @edit_space((edit space) => space.pages_in_use()) }
+pub fn Tree.pages_in_use(edit self) -> Size { @space().pages_in_use() }
 
-fn Tree.allocate(edit self) -> PageNumber { @edit_space((edit space) => space.take_lowest()) }
+pub fn Tree.is_free(edit self, number: PageNumber) -> Bool { @space().free.has(number) }
 
-fn Tree.release(edit self, number: PageNumber) {
+pub fn Tree.longest_free_block(edit self) -> page_set.Block? { @space().free.longest() }
+
+// Takes this page, and returns true, if it's free or just past the end of the file.
+pub fn Tree.claim_page(edit self, number: PageNumber) -> Bool { @space().claim_page(number) }
+
+// Likewise, but the file only grows if no page is free.
+pub fn Tree.claim_spare(edit self, number: PageNumber) -> Bool {
+  edit space = @space()
+  (number < space.page_count or space.free.size == 0) and space.claim_page(number)
+}
+
+// Takes the last free page, or adds one to the file if there's none.
+pub fn Tree.take_spare(edit self) -> PageNumber { @space().take_highest() }
+
+fn Tree.allocate(edit self) -> PageNumber { @space().take_lowest() }
+
+// Gives up a page that nothing points to any more.
+pub fn Tree.release(edit self, number: PageNumber) {
   @forget(number)
-  @edit_space((edit space) => space.release(number))
+  @space().release(number)
 }
+
+// Has the next commit cut off the unused pages at the end, but leave at least `least`. Returns how
+// many it will cut.
+pub fn Tree.cut_toward(edit self, least: Size) -> Size { @space().cut_toward(least) }
 
 fn Tree.forget(edit self, number: PageNumber) {
   _ = @changed_leaves.swap_remove(number)

@@ -58,13 +58,13 @@ fn Tree.fill_branch(edit self, key: [u8], level: Size) -> page.Key? {
 // last branches to those pages, so that the commit adds no more than it needs.
 fn Tree.drop_added_pages(edit self) {
   committed = @page_count()
-  for from in reverse committed..@edit_space((edit space) => space.page_count) {
-    to = @edit_space((edit space) => space.free.lowest()) else break
+  for from in reverse committed..@space().page_count {
+    to = @space().free.lowest() else break
     if to < from and @branches.has(from) {
       @move_page(:branch(@branches[from]), from, @allocate())
       @release(from)
     }
   }
 
-  _ = @edit_space((edit space) => space.cut_toward(committed))
+  _ = @cut_toward(committed)
 }
