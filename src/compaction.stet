@@ -4,9 +4,8 @@
 // follow one another have to stay so, and may fit in no hole. So they *slide*: everything from some
 // free page up to the last leaf moves down, in the file's order, until no free page is left
 // between.
-import ./outline { Outline }
+import ./outline { Content, Outline, marks_following }
 import ./page { PageNumber }
-import ./survey { is_jump }
 
 // The pages of one move are side by side, and go in the same step. Only a trim moves several.
 pub data Move { from: PageNumber, to: PageNumber, size: Size = 1 }
@@ -15,26 +14,15 @@ pub fn Move.page_by_page(self) -> List<Move> {
   List.filled_by(@size, offset => Move { from: @from + offset, to: @to + offset })
 }
 
-pub type Content = free | header | branch | lone_leaf | ordered_leaf
-
 // What's in each page of the file, and how many pages it should end up with.
 pub data Layout { pages: List<Content>, end: Size }
 
 pub fn Layout.new(outline: Outline, keep: Size) -> Layout {
   claim result.end
     == min(1 + outline.branches.size + outline.leaves.size + keep, outline.page_count)
+  claim marks_following(result.pages, outline.leaves)
 
-  leaves = outline.leaves
-  var pages = List.filled(outline.page_count, Content.free)
-  pages[0] = :header
-  for number in outline.branches { pages[number] = :branch }
-  for at, leaf in leaves {
-    follows = at > 0 and not is_jump(leaves, at)
-    is_followed = at + 1 < leaves.size and not is_jump(leaves, at + 1)
-    pages[leaf.page] = if follows or is_followed { :ordered_leaf } else { :lone_leaf }
-  }
-
-  Layout { pages, end: min(1 + outline.branches.size + leaves.size + keep, pages.size) }
+  Layout { pages: outline.contents(), end: min(outline.pages_in_use() + keep, outline.page_count) }
 }
 
 // Returns true if the file can be cut shorter as it is.
@@ -44,7 +32,9 @@ pub fn Layout.has_free_tail(self) -> Bool { @end < @pages.size and @pages.last()
 pub fn Layout.fill_holes(self) -> List<Move> {
   // It parts no leaves that follow one another, and takes only what lies past the new end.
   claim every move in result {
-    move.from >= @end and @pages[move.from] != :ordered_leaf and @pages[move.to] == :free
+    move.from >= @end
+      and @pages[move.from] is not :leading_leaf | :following_leaf
+      and @pages[move.to] == :free
   }
 
   // No page is moved twice, or filled twice.
@@ -57,11 +47,11 @@ pub fn Layout.fill_holes(self) -> List<Move> {
     invariant every move in moves {
       @end <= move.from < @pages.size
         and move.to < @pages.size
-        and @pages[move.from] != :ordered_leaf
+        and @pages[move.from] is not :leading_leaf | :following_leaf
         and @pages[move.to] == :free
     }
 
-    if @pages[from] == :ordered_leaf { break }
+    if @pages[from] is :leading_leaf | :following_leaf { break }
     if @pages[from] == :free { continue }
 
     while @pages[to] != :free { to += 1 }
@@ -74,7 +64,8 @@ pub fn Layout.fill_holes(self) -> List<Move> {
 
 // The page of the file's last leaf, if that lies past the new end.
 fn Layout.last_leaf_to_move(self) -> PageNumber? {
-  last = try @pages.find_last_where(content => content is :lone_leaf | :ordered_leaf)
+  last =
+    try @pages.find_last_where(content => content is :lone_leaf | :leading_leaf | :following_leaf)
   if last >= @end { last } else { none }
 }
 
@@ -90,7 +81,9 @@ pub fn Layout.slide_start(self) -> PageNumber? {
   start
 }
 
-spec fn is_leaf(content: Content) -> Bool { content is :lone_leaf | :ordered_leaf }
+spec fn is_leaf(content: Content) -> Bool {
+  content is :lone_leaf | :leading_leaf | :following_leaf
+}
 
 // Closes up the free pages from `start` on. It moves nothing if no leaf lies past the new end.
 pub fn Layout.slide(self, start: PageNumber) -> List<Move> {

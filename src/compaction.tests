@@ -1,12 +1,13 @@
 import ./samples { survey_of }
 
-// `+` is a branch, `l` a lone leaf and `O` an ordered one. The header comes first.
+// `+` is a branch, `l` a lone leaf, and `O` one that's in order with any `O` beside it. The header
+// comes first.
 fn layout_of(marks: Str, keep: Size = 0) -> Layout {
-  pages = marks.bytes.map(mark => match mark {
+  pages = List.filled_by(marks.size, at => match marks[at] {
     '.' => Content.free
     '+' => :branch
     'l' => :lone_leaf
-    else => :ordered_leaf
+    else => if marks.get(at - 1) == 'O' { :following_leaf } else { :leading_leaf }
   })
 
   Layout { pages: [Content.header] + pages, end: 1 + marks.size - marks.count(".") + keep }

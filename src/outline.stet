@@ -10,6 +10,49 @@ pub data Outline {
   leaves: List<Child> = [],  // in key order
 } where page_count > 0
 
+// A leaf is *in order* with a neighbor if a scan doesn't jump between them.
+pub type Content =
+  | free
+  | header
+  | branch
+  | lone_leaf       // in order with neither neighbor
+  | leading_leaf    // in order with only the next
+  | following_leaf  // in order with the one before
+
+// The header, the branches and the leaves.
+pub fn Outline.pages_in_use(self) -> Size { 1 + @branches.size + @leaves.size }
+
+// What's in each page of the file.
+pub fn Outline.contents(self) -> List<Content> {
+  claim marks_following(result, @leaves)
+
+  var pages = List.filled(@page_count, Content.free)
+  pages[0] = :header
+  for number in @branches { pages[number] = :branch }
+  for at, leaf in @leaves {
+    is_followed = at + 1 < @leaves.size and not is_jump(@leaves, at + 1)
+    pages[leaf.page] = if is_followed { :leading_leaf } else { :lone_leaf }
+  }
+
+  for at in 1..@leaves.size {
+    if not is_jump(@leaves, at) { pages[@leaves[at].page] = :following_leaf }
+  }
+
+  pages
+}
+
+// Each leaf that's in the page after the one before it is marked as following.
+pub spec fn marks_following(pages: [Content], leaves: [Child]) -> Bool {
+  every at in 1..leaves.size {
+    if leaves[at].page == leaves[at - 1].page + 1 { pages.get(leaves[at].page) == :following_leaf }
+  }
+}
+
+// Returns true if a scan has to jump to reach this leaf from the one before.
+pub fn is_jump(leaves: [Child], at: Size) -> Bool {
+  at > 0 and leaves[at].page - leaves[at - 1].page != 1
+}
+
 pub fn read_node(pager: Pager, number: PageNumber) -> page.Node {
   page.decode_node(number, pager.header.page_size, pager.read(number))
 }

@@ -46,3 +46,19 @@ test "a page with a good checksum is damage if it doesn't fit the tree" {
   io.open_to_write("tree").write_at(written * 256, image)
   expect scan() fails Damage.bad_page(reported)
 }
+
+// The leaves in pages 6 and 7 are side by side, but aren't neighbors.
+test "each page's content says whether its leaf is in order with a neighbor" {
+  found = Outline { ..samples.survey_of([7, 1, 2, 3, 6]).outline, branches: [4] }
+  expect found.pages_in_use() == 7
+  expect found.contents() == [
+    :header,
+    :leading_leaf,
+    :following_leaf,
+    :following_leaf,
+    :branch,
+    :free,
+    :lone_leaf,
+    :lone_leaf,
+  ]
+}

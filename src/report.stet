@@ -26,16 +26,14 @@ pub fn summary(outline: Outline, page_size: PageSize) -> Text {
   leaves = outline.leaves
   full = percent_full(ranges.bytes_in(leaves), leaves.size, page_size)
   jumps = survey.jumps(leaves).with_noun("jump", "jumps")
-  free = outline.page_count - 1 - outline.branches.size - leaves.size
+  free = outline.page_count - outline.pages_in_use()
   "{jumps} in a full scan of {leaves.size.with_noun("leaf", "leaves")}, {full}% full; "
     + "{free.with_commas()} of {outline.page_count.with_commas()} pages free\n"
 }
 
 fn page_marks(surveyed: Survey) -> List<u8> {
   outline = surveyed.outline
-  var marks = List.filled(outline.page_count, u8('.'))
-  marks[0] = '+'
-  for number in outline.branches { marks[number] = '+' }
+  var marks = outline.contents().map(content => if content == :free { u8('.') } else { u8('+') })
   for at, leaf in outline.leaves {
     first_letter: u8 = if surveyed.is_settled[at] { 'A' } else { 'a' }
     marks[leaf.page] = first_letter + u8(at * letters / outline.leaves.size)

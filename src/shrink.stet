@@ -113,7 +113,7 @@ fn Shrink.make_pass<E>(edit self, edit pass: Pass, pause: fn() fails E) {
     moves = if @most_leaves is some(most) and outline.leaves.size > most {
       []
     } else if @goal is some(goal) {
-      trim.moves(Survey(outline, goal), layout.end, longest: max(goal.range, @spare))
+      trim.moves(Survey(outline, goal), layout, longest: max(goal.range, @spare))
     } else {
       pass.next_moves(layout)
     }

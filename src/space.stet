@@ -13,10 +13,7 @@ pub type Space {
 }
 
 pub fn Space.new(outline: Outline) -> Space {
-  var is_free = List.filled(outline.page_count, true)
-  is_free[0] = false
-  for number in outline.branches { is_free[number] = false }
-  for leaf in outline.leaves { is_free[leaf.page] = false }
+  is_free = outline.contents().map(content => content == :free)
   Space { page_count: outline.page_count, free: PageSet.of_flags(is_free) }
 }
 

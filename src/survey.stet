@@ -10,7 +10,7 @@
 //   has enough rows to make a settled extent, unless it's the whole gap.
 // - A *piece* is what a trim moves whole: as many leaves as are in consecutive pages, however full
 //   they are, or else one branch.
-import ./outline { Outline }
+import ./outline { Outline, is_jump }
 import ./page { Child }
 import ./scatter
 
@@ -81,11 +81,6 @@ pub fn Survey.new(take outline: Outline, goal: Goal) -> Survey {
 
 // The lowest key of the leaf at `resume_at`, if there's one.
 pub fn Survey.resume_key(self) -> page.Key? { @outline.leaves.get(try @resume_at)?.key }
-
-// Returns true if a scan has to jump to reach this leaf from the one before.
-pub fn is_jump(leaves: [Child], at: Size) -> Bool {
-  at > 0 and leaves[at].page - leaves[at - 1].page != 1
-}
 
 // The number of jumps that a scan of these leaves makes.
 pub fn jumps(leaves: [Child]) -> Size {

@@ -2,31 +2,10 @@
 //
 // Unlike a shrink, it leaves settled leaves where they are, and no step of it may add a jump. So it
 // moves whole *pieces*: a branch, or leaves that follow one another and none of which is settled.
-import ./compaction { Move }
-import ./outline { Outline }
+import ./compaction { Layout, Move }
+import ./outline { Content, marks_following }
 import ./page { PageNumber }
-import ./survey { Survey, is_jump }
-
-// A leaf that follows the one in the page before continues its piece.
-type Mark = free | starts_piece | continues_piece
-
-fn mark_pages(outline: Outline) -> List<Mark> {
-  claim every at in 1..outline.leaves.size {
-    if outline.leaves[at].page == outline.leaves[at - 1].page + 1 {
-      result.get(outline.leaves[at].page) == :continues_piece
-    }
-  }
-
-  var marks = List.filled(outline.page_count, Mark.free)
-  marks[0] = :starts_piece
-  for number in outline.branches { marks[number] = :starts_piece }
-  for leaf in outline.leaves { marks[leaf.page] = :starts_piece }
-  for at in 1..outline.leaves.size {
-    if not is_jump(outline.leaves, at) { marks[outline.leaves[at].page] = :continues_piece }
-  }
-
-  marks
-}
+import ./survey { Survey }
 
 // The first page that lies past the header and every settled leaf.
 fn past_settled(surveyed: Survey) -> PageNumber {
@@ -43,16 +22,17 @@ fn past_settled(surveyed: Survey) -> PageNumber {
 }
 
 // The move takes whole pieces, which lie from `first_movable` on.
-spec fn is_whole(move: Move, marks: [Mark], first_movable: Int) -> Bool {
+spec fn is_whole(move: Move, pages: [Content], first_movable: Int) -> Bool {
   move.from >= first_movable
-    and marks.get(move.from) != :continues_piece
-    and marks.get(move.from + move.size) != :continues_piece
+    and pages.get(move.from) != :following_leaf
+    and pages.get(move.from + move.size) != :following_leaf
 }
 
-// Moves the file's last pieces to the first holes that fit them, until it could end at `end` or
-// meets a piece that has to stay, as one of more than `longest` pages does. If none fits in a hole,
-// they close up instead. Either may make room for more, so the caller asks again afterward.
-pub fn moves(surveyed: Survey, end: Size, longest: Size) -> List<Move> {
+// Moves the file's last pieces to the first holes that fit them, until it could have the layout's
+// end or meets a piece that has to stay, as one of more than `longest` pages does. If none fits in
+// a hole, they close up instead. Either may make room for more, so the caller asks again afterward.
+pub fn moves(surveyed: Survey, layout: Layout, longest: Size) -> List<Move> {
+  proved require marks_following(layout.pages, surveyed.outline.leaves)
   spec leaves = surveyed.outline.leaves
 
   // It takes only what lies past every settled leaf, and only toward the front.
@@ -71,21 +51,21 @@ pub fn moves(surveyed: Survey, end: Size, longest: Size) -> List<Move> {
     }
   }
 
-  marks = mark_pages(surveyed.outline)
+  pages = layout.pages
   first_movable = past_settled(surveyed)
-  var room = Room { is_free: marks.map(mark => mark == :free) }
-  var fills = List<Move>(), unplaced = List<Move>(), unplaced_pages = 0, top = marks.size
-  while top + unplaced_pages > end {
-    invariant marks.get(top) != :continues_piece
-    invariant every move in unplaced { is_whole(move, marks, first_movable) }
+  var room = Room { is_free: pages.map(content => content == :free) }
+  var fills = List<Move>(), unplaced = List<Move>(), unplaced_pages = 0, top = pages.size
+  while top + unplaced_pages > layout.end {
+    invariant pages.get(top) != :following_leaf
+    invariant every move in unplaced { is_whole(move, pages, first_movable) }
 
-    if marks[top - 1] == :free {
+    if pages[top - 1] == :free {
       top -= 1
       continue
     }
 
     var from = top - 1
-    while marks[from] == :continues_piece { from -= 1 }
+    while pages[from] == :following_leaf { from -= 1 }
     size = top - from
     if from < first_movable or size > longest { break }
 

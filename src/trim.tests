@@ -1,3 +1,4 @@
+import ./outline { Outline }
 import ./page { Child }
 import ./samples
 import ./survey { Goal }
@@ -21,7 +22,7 @@ fn moves_in(marks: Str, keep: Size = 0, longest: Size = 4) -> List<(Int, Int, In
 
   is_settled = outline.leaves.map(leaf => marks[leaf.page - 1] == 'S')
   surveyed = Survey { outline, goal: Goal(256, 90, 10, 4), is_settled, resume_at: none }
-  moves(surveyed, 1 + marks.size - marks.count(".") + keep, longest)
+  moves(surveyed, Layout(outline, keep), longest)
     .map(move => (Int(move.from), Int(move.to), Int(move.size)))
 }
 
