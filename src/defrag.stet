@@ -2,9 +2,10 @@
 // that need work, one committed step at a time.
 import io
 import ./arrivals { Arrivals }
-import ./budget { Budget, OverBudget, pays_for_writes }
+import ./budget { OverBudget, pays_for_writes }
 import ./eviction
 import ./holes { Hole, Holes, marks_settled }
+import ./job { Ending, Job, Spare }
 import ./pacing { Pacing }
 import ./pack
 import ./page { Child, Key, PageNumber }
@@ -18,27 +19,15 @@ import ./step { Progress, Stretch }
 import ./survey { Goal, Survey }
 import ./tree { Tree }
 
-// The most leaves that one step places, and so the most free pages that it needs.
-pub type Spare = Int where 1 <= it <= page.max_page_count, "must be from 1 to 4294967295"
-
-pub type Ending =
-  | finished
-  | no_room(ranges: Size)      // some ranges found no hole, or none within the limit on jumps
-  | over_budget(needed: Size)  // even a step of one leaf would write more than is left
-
 pub type Run {
-  tree: Tree,
+  pub readonly job: Job,
   goal: Goal,
-  spare: Spare,
   pages_at_start: Size,
-  pub readonly budget: Budget,
-  pub readonly steps: Size = 0,
   pub readonly added: Added = Added {},
   pages_added: Int = 0,  // to those in use, by its own steps
-  step_size: Size,       // `spare`, unless a step has just been refused
 }
   // Wherever a run with a budget stops, the jumps that its steps have added are within the limit.
-  claim if @budget.limit is not none { @added.jumps <= @added.leaves.abs() + 5 }
+  claim if @job.budget.limit is not none { @added.jumps <= @added.leaves.abs() + 5 }
 
 type Pass {
   plan: Plan,
@@ -57,31 +46,24 @@ type Pass {
 type TooManyJumps {}
 
 pub fn Run.new(take tree: Tree, goal: Goal, spare: Spare, limit: Size?) -> Run {
-  Run {
-    pages_at_start: tree.page_count(),
-    tree,
-    goal,
-    spare,
-    budget: Budget(limit),
-    step_size: spare,
-  }
+  Run { pages_at_start: tree.page_count(), job: Job(tree, spare, limit), goal }
 }
 
-pub fn Run.survey(self) -> Survey { Survey(@tree.outline(), @goal) }
+pub fn Run.survey(self) -> Survey { Survey(@job.tree.outline(), @goal) }
 
 // Hands the file on to a trim, which carries on the run's counts of writes and steps.
 pub fn Run.into_trim(take self, keep: Size) -> Shrink {
   // Only edits can take the tree past this, and the trim's work mustn't grow with what they add.
   most_leaves = 2 * (@pages_at_start + max(@added.leaves, 0))
-  Shrink.for_run(take @tree, @goal, most_leaves, keep, @spare, @budget, @steps)
+  Shrink.for_run(take @job, @goal, most_leaves, keep)
 }
 
 // Calls `pause` between steps, with the file unlocked.
 pub fn Run.finish<E>(edit self, pause: fn() fails E) -> Ending {
   // Every write is charged to the budget, so what's reported as spent is never too low.
-  claim io.File.write_at.calls.size <= @budget.spent - old @budget.spent
-  claim if old @budget.limit is some(limit) {
-    io.File.write_at.calls.size <= limit - old @budget.spent
+  claim io.File.write_at.calls.size <= @job.budget.spent - old @job.budget.spent
+  claim if old @job.budget.limit is some(limit) {
+    io.File.write_at.calls.size <= limit - old @job.budget.spent
   }
 
   // Each step goes by the latest survey, which was made after any edits that the run has seen.
@@ -101,19 +83,19 @@ pub fn Run.finish<E>(edit self, pause: fn() fails E) -> Ending {
   }
 
   loop {
-    invariant pays_for_writes(old @budget, @budget)
+    invariant pays_for_writes(old @job.budget, @job.budget)
 
     surveyed = @survey()
     is_whole_tree = not surveyed.is_settled.has(true)
     var pass = Pass {
-      plan: Plan(surveyed, @spare),
+      plan: Plan(surveyed, @job.spare),
       holes: Holes(surveyed),
       arrivals: Arrivals(surveyed.outline.leaves),
       is_whole_tree,
       resume_from: surveyed.resume_key(),
     }
 
-    steps_before = @steps
+    steps_before = @job.steps
     @make_pass(edit pass, pause) catch e {
       return match e {
         OverBudget(refusal) => :over_budget(refusal.needed)
@@ -124,7 +106,9 @@ pub fn Run.finish<E>(edit self, pause: fn() fails E) -> Ending {
     }
 
     // A pass can open up room for another. But edits could supply new work forever.
-    if @steps == steps_before or pass.saw_edits { return ending_without(pass.ranges_without_room) }
+    if @job.steps == steps_before or pass.saw_edits {
+      return ending_without(pass.ranges_without_room)
+    }
   }
 }
 
@@ -147,11 +131,11 @@ spec fn has_surveyed_edits() -> Bool {
 
 fn Run.make_pass<E>(edit self, edit pass: Pass, pause: fn() fails E) {
   claim before Run.commit_step(_, _, _, _, _) { has_surveyed_edits() }
-  claim pays_for_writes(old @budget, @budget)
+  claim pays_for_writes(old @job.budget, @job.budget)
   claim before Run.commit_step(_, _, holes, _, _) { follows_surveys(holes, old pass.holes) }
 
-  while pass.arrivals.allows_step() and pass.plan.next(@budget) is some(planned) {
-    invariant pays_for_writes(old @budget, @budget)
+  while pass.arrivals.allows_step() and pass.plan.next(@job.budget) is some(planned) {
+    invariant pays_for_writes(old @job.budget, @job.budget)
     invariant follows_surveys(pass.holes, old pass.holes) and has_surveyed_edits()
 
     @allow_spares(edit pass.holes)
@@ -170,13 +154,13 @@ fn Run.make_pass<E>(edit self, edit pass: Pass, pause: fn() fails E) {
 
 // The file may only grow until it has the spare pages.
 fn Run.allow_spares(edit self, edit holes: Holes) {
-  holes.extend_to(max(@tree.page_count(), @tree.pages_in_use() + @spare))
+  holes.extend_to(max(@job.tree.page_count(), @job.tree.pages_in_use() + @job.spare))
 }
 
 // Edits since the plan was made may have settled or flooded parts of a stretch. This returns the
 // first of the stretches that lie between those, and puts back the others.
 fn Run.movable_leaves(edit self, edit pass: Pass, stretch: Stretch) -> List<Child> {
-  leaves = @tree.leaves_from(stretch.from, leaf => leaf.key <= stretch.last)
+  leaves = @job.tree.leaves_from(stretch.from, leaf => leaf.key <= stretch.last)
   movable = leaves
     .split_where(leaf => leaf.key < stretch.from or not pass.can_move(leaf))
     .filter(between => not between.is_empty())
@@ -204,12 +188,12 @@ fn Run.candidate(edit self, pass: Pass, stretch: Stretch, leaves: [Child]) -> Ca
   leaves_packed = if bytes > @goal.range * @goal.target or pass.was_interrupted(stretch) {
     bytes.ceil_div(@goal.target)
   } else {
-    rows = leaves.flat_map(leaf => @tree.rows(leaf))
+    rows = leaves.flat_map(leaf => @job.tree.rows(leaf))
     pack.pack(rows, @goal.target, rows.size).leaves.size
   }
 
-  around = @tree.neighbors(stretch.from, stretch.last)
-  in_use = @tree.pages_in_use()
+  around = @job.tree.neighbors(stretch.from, stretch.last)
+  in_use = @job.tree.pages_in_use()
   Candidate {
     leaves_now: leaves.size,
     leaves_packed,
@@ -217,7 +201,7 @@ fn Run.candidate(edit self, pass: Pass, stretch: Stretch, leaves: [Child]) -> Ca
     previous: around.previous,
     next: around.next,
     is_resumed: stretch.from == pass.resume_from,
-    pages_allowed: in_use - leaves.size + leaves_packed + @spare,
+    pages_allowed: in_use - leaves.size + leaves_packed + @job.spare,
   }
 }
 
@@ -230,7 +214,7 @@ fn Run.move<E>(
   first_page: PageNumber,
   pause: fn() fails E,
 ) {
-  claim pays_for_writes(old @budget, @budget)
+  claim pays_for_writes(old @job.budget, @job.budget)
   claim before Run.commit_step(_, _, holes, _, _) { follows_surveys(holes, old pass.holes) }
   claim before Run.commit_step(_, _, _, _, _) { has_surveyed_edits() }
   claim if succeeds {
@@ -241,7 +225,7 @@ fn Run.move<E>(
   while pass.arrivals.allows_step()
       and rest is some(remaining)
       and pass.holes.starting_at(next_page) is some(hole) {
-    invariant pays_for_writes(old @budget, @budget)
+    invariant pays_for_writes(old @job.budget, @job.budget)
 
     pass.pacing.begin_step()
     progress = @commit_step(remaining, pass.holes, hole, pass.is_whole_tree)
@@ -253,19 +237,19 @@ fn Run.move<E>(
     pass.placed_since_pause += progress.placed
 
     // Steps that floods cut short share a pause, or there would be one more for each flood.
-    if pass.placed_since_pause < @spare
+    if pass.placed_since_pause < @job.spare
         and rest is none
         and pass.arrivals.is_before_flood(stretch.last) {
       break
     }
 
     pass.placed_since_pause = 0
-    if pass.pacing.is_pause_due(@budget.spent) and @tree.give_way(pause) {
+    if pass.pacing.is_pause_due(@job.budget.spent) and @job.tree.give_way(pause) {
       noticed = Clock.monotonic()
       surveyed = @survey()
       pass.holes = Holes(surveyed, pass.filled)
       pass.arrivals.note_edits(surveyed.outline.leaves)
-      pass.pacing = :catching_up(noticed, @budget.spent + surveyed.outline.branches.size)
+      pass.pacing = :catching_up(noticed, @job.budget.spent + surveyed.outline.branches.size)
       pass.saw_edits = true
       if rest is some(left) and not pass.was_interrupted(left) { pass.interrupted = left }
       break
@@ -302,10 +286,10 @@ fn Run.commit_step(
 
   // Nothing is committed before the limit on jumps has been checked.
   claim before Tree.commit(_, _) {
-    (is_whole_tree and old @budget.limit is none) or last Added.is_allowed(_) returned true
+    (is_whole_tree and old @job.budget.limit is none) or last Added.is_allowed(_) returned true
   }
 
-  claim if succeeds and not (is_whole_tree and old @budget.limit is none) {
+  claim if succeeds and not (is_whole_tree and old @job.budget.limit is none) {
     @added.jumps <= @added.leaves.abs() + 5
   }
 
@@ -316,22 +300,23 @@ fn Run.commit_step(
       and @added.leaves == old @added.leaves + progress.added.leaves
   }
 
-  claim pays_for_writes(old @budget, @budget)
+  claim pays_for_writes(old @job.budget, @job.budget)
 
   // A sweep of the whole tree ends with no jumps, so it may add any number on the way.
-  is_sweep = is_whole_tree and @budget.limit is none
-  in_use_before = @tree.pages_in_use() - @pages_added
+  is_sweep = is_whole_tree and @job.budget.limit is none
+  in_use_before = @job.tree.pages_in_use() - @pages_added
   var may_pack = true
   loop {
-    progress = step.place(edit @tree, stretch, @goal.target, hole.start, min(@step_size, hole.size))
+    progress =
+      step.place(edit @job.tree, stretch, @goal.target, hole.start, min(@job.step_size, hole.size))
     added = @added.plus(progress.added)
 
     // Splits leave branches half full, which mustn't take more pages than repacking has saved.
-    packs = may_pack and @tree.pages_in_use() - in_use_before > max(added.leaves, 0)
-    if packs { @tree.pack_branches(stretch.from) }
+    packs = may_pack and @job.tree.pages_in_use() - in_use_before > max(added.leaves, 0)
+    if packs { @job.tree.pack_branches(stretch.from) }
 
     if progress.sources.any(number => holes.is_settled(number))
-        or @tree.would_write(number => holes.is_settled(number)) {
+        or @job.tree.would_write(number => holes.is_settled(number)) {
       panic("a step keeps away from settled leaves")
     }
 
@@ -340,24 +325,22 @@ fn Run.commit_step(
       fail TooManyJumps {}
     }
 
-    @tree.commit(edit @budget) catch OverBudget(refusal) {
+    @job.commit() catch OverBudget(refusal) {
       if @retry_smaller(progress) { continue }
       if not packs { fail refusal }
       may_pack = false
       continue
     }
 
-    @steps += 1
     @added = added
-    @pages_added = @tree.pages_in_use() - in_use_before
-    @step_size = min(2 * @step_size, @spare)
+    @pages_added = @job.tree.pages_in_use() - in_use_before
     return progress
   }
 }
 
 // Discards a step that was refused. Returns false if there's no smaller one.
 fn Run.retry_smaller(edit self, refused: Progress) -> Bool {
-  @tree.discard()
-  @step_size = max(refused.placed / 2, 1)
+  @job.tree.discard()
+  @job.halve_step(refused.placed)
   refused.placed > 1
 }

@@ -90,7 +90,7 @@ fn Growth.check_step(edit self, spare: Size) {
 }
 
 fn expect_within_budget(run: Run, limit: Size?, ending: Ending, writes: Size) {
-  expect writes == run.budget.spent
+  expect writes == run.job.budget.spent
   if limit is some(pages) { expect writes <= pages }
   if ending is :over_budget(needed) { expect limit is some(pages) and writes + needed > pages }
 }
@@ -124,7 +124,7 @@ fn checked_run(settings: Settings, limit: Size?, model: Model) -> Size {
   writes = Disk.write_at.calls[writes_before..]
   expect not writes.any(call => good.has(call.args.at / 256))
   expect_within_budget(run, limit, ending, writes.size)
-  run.steps
+  run.job.steps
 }
 
 data Round { puts: u8, deletes: u8, budget: u8? }
@@ -321,7 +321,7 @@ test "only a sweep of the whole tree goes on when it's past the limit on jumps" 
   var run = Settings {}.start(none)
   run.added.jumps = 100
   expect run.finish(() => {}) == if is_whole_tree { :finished } else { :no_room(1) }
-  expect (run.steps > 0) == is_whole_tree
+  expect (run.job.steps > 0) == is_whole_tree
 }
 
 // The range is longer than the tree, so nothing is settled, though most leaves are in order.
@@ -354,7 +354,7 @@ fn last_ending(goal: Goal, spare: Spare, limit: Size) -> Ending {
   for _ in 0..300 {
     var run = Run(tree.open("tree", :write), goal, spare, limit)
     ending = run.finish(() => {})
-    if run.steps == 0 { return ending }
+    if run.job.steps == 0 { return ending }
   }
 
   panic("the runs never end")
@@ -408,7 +408,7 @@ fn expect_runs_to_end(settings: Settings, limit: Size?, model: Model) -> Ending 
     })
 
     expect_no_more_scattered(before, run.survey().outline.leaves)
-    if run.steps > 0 {
+    if run.job.steps > 0 {
       budget = limit
     } else if ending is :over_budget(needed) {
       expect budget is some(pages) and pages < needed
@@ -594,7 +594,7 @@ fn run_beside_loader(prefixes: [Text], loaded: [Text], rows_each: Size) -> (Size
     load(edit model, loaded.flat_map(prefix => ids.map(id => "{prefix}x{id}")))
   })
 
-  writes = run.budget.spent
+  writes = run.job.budget.spent
   _ = take run
   expect ending == :finished and scan() == model.scan()
   (pauses, writes)
@@ -648,7 +648,7 @@ fn writes_with_trim<E>(take run: Run, pause: fn() fails E) -> Size {
   repacking = run.finish(pause)
   var trimming = run.into_trim(0)
   _ = trimming.finish_run(repacking, pause)
-  trimming.budget.spent
+  trimming.job.budget.spent
 }
 
 test "a run's work stays in proportion to the tree that it began with, however rows arrive" (

@@ -7,6 +7,7 @@ import tasks
 import ./budget { Budget, OverBudget }
 import ./defrag { Run }
 import ./edits { Edit }
+import ./job { Spare }
 import ./page
 import ./pager
 import ./report
@@ -52,9 +53,9 @@ data Measure {
 }
 
 data Pace {
-  budget: Size?,             // the most pages to write, journal included (no limit by default)
-  spare: defrag.Spare = 16,  // spare pages, and so leaves in a step
-  pause: Duration = 2ms,     // time for other commands after each step
+  budget: Size?,          // the most pages to write, journal included (no limit by default)
+  spare: Spare = 16,      // spare pages, and so leaves in a step
+  pause: Duration = 2ms,  // time for other commands after each step
 }
 
 data Keep {
@@ -150,12 +151,12 @@ fn defragment(path: Path, measure: Measure, pace: Pace, options: Trim) {
     var trimming = maintenance.into_trim(options.keep else 0)
     last_ending = trimming.finish_run(ending, () => { _ = tasks.sleep(pace.pause) })
     print_survey("after", Survey(trimming.outline(), measure.goal(page_size)), page_size)
-    print_line(report.legend + report.given_back(trimming.pages_cut, page_size))
-    return print_line(report.outcome(last_ending, trimming.steps, trimming.budget))
+    print_line(report.legend + report.given_back(trimming.job.pages_cut, page_size))
+    return print_line(report.outcome(last_ending, trimming.job))
   }
 
   print_survey("after", maintenance.survey(), page_size)
-  print_line(report.legend + report.outcome(ending, maintenance.steps, maintenance.budget))
+  print_line(report.legend + report.outcome(ending, maintenance.job))
 }
 
 fn print_survey(title: Str, surveyed: Survey, page_size: page.PageSize) {
@@ -184,10 +185,8 @@ fn shrink_file(path: Path, pace: Pace, keep: Size) {
 
   ending = maintenance.finish(() => { _ = tasks.sleep(pace.pause) })
   io.write_stdout("after: " + report.summary(maintenance.outline(), page_size))
-  print_line(report.given_back(maintenance.pages_cut, page_size))
-  if pace.budget is not none {
-    print_line(report.outcome(ending, maintenance.steps, maintenance.budget))
-  }
+  print_line(report.given_back(maintenance.job.pages_cut, page_size))
+  if pace.budget is not none { print_line(report.outcome(ending, maintenance.job)) }
 }
 
 fn typed(argument: Str) -> List<u8> { system.raw_name_bytes(argument) }

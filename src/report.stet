@@ -1,7 +1,6 @@
 // Describes a survey, a run or a shrink for people to read.
 import printf
-import ./budget { Budget }
-import ./defrag { Ending }
+import ./job { Ending, Job }
 import ./outline { Outline }
 import ./page { PageSize }
 import ./ranges { Range }
@@ -88,7 +87,8 @@ pub fn given_back(pages: Size, page_size: PageSize) -> Text {
   "gave back {pages.with_noun("page", "pages")} ({(pages * page_size).with_commas()} bytes)"
 }
 
-pub fn outcome(ending: Ending, steps: Size, budget: Budget) -> Text {
+pub fn outcome(ending: Ending, job: Job) -> Text {
+  budget = job.budget
   allowed = if budget.limit is some(limit) { " of {limit.with_commas()} allowed" } else { "" }
   reason = match ending {
     :finished => "finished"
@@ -96,5 +96,5 @@ pub fn outcome(ending: Ending, steps: Size, budget: Budget) -> Text {
     :over_budget(needed) => "stopped, as the next step would write {needed.with_commas()}"
   }
 
-  "wrote {budget.spent.with_noun("page", "pages")}{allowed} in {steps.with_noun("step", "steps")}; {reason}"
+  "wrote {budget.spent.with_noun("page", "pages")}{allowed} in {job.steps.with_noun("step", "steps")}; {reason}"
 }

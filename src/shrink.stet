@@ -2,9 +2,9 @@
 // step cuts off the free pages that are then at the end. A run's trim is a shrink that leaves
 // settled leaves alone.
 import io
-import ./budget { Budget, OverBudget, pays_for_writes }
+import ./budget { OverBudget, pays_for_writes }
 import ./compaction { Layout, Move }
-import ./defrag { Ending, Spare }
+import ./job { Ending, Job, Spare }
 import ./outline { Outline }
 import ./pacing { Pacing }
 import ./page { PageNumber }
@@ -13,15 +13,10 @@ import ./tree { Tree }
 import ./trim
 
 pub type Shrink {
-  tree: Tree,
+  pub readonly job: Job,
   goal: Goal? = none,         // only a trim has one, which says what's settled
   most_leaves: Size? = none,  // and it leaves its moves to the next run if the tree outgrows this
   keep: Size,
-  spare: Spare,
-  pub readonly budget: Budget,
-  pub readonly steps: Size = 0,
-  pub readonly pages_cut: Size = 0,
-  step_size: Size,  // `spare`, unless a step has just been refused
 }
 
 // One way through the file: the rest of a slide that's under way, then the pages that can fill
@@ -34,26 +29,19 @@ type Pass {
 }
 
 pub fn Shrink.new(take tree: Tree, keep: Size, spare: Spare, limit: Size?) -> Shrink {
-  Shrink { tree, keep, spare, budget: Budget(limit), step_size: spare }
+  Shrink { job: Job(tree, spare, limit), keep }
 }
 
-pub fn Shrink.for_run(
-  take tree: Tree,
-  goal: Goal,
-  most_leaves: Size,
-  keep: Size,
-  spare: Spare,
-  budget: Budget,
-  steps: Size,
-) -> Shrink {
-  Shrink { tree, goal, most_leaves, keep, spare, budget, steps, step_size: spare }
+pub fn Shrink.for_run(take job: Job, goal: Goal, most_leaves: Size, keep: Size) -> Shrink {
+  job.restore_step_size()
+  Shrink { job, goal, most_leaves, keep }
 }
 
-pub fn Shrink.outline(self) -> Outline { @tree.outline() }
+pub fn Shrink.outline(self) -> Outline { @job.tree.outline() }
 
 // Trims the file if a run's repacking has finished, and returns how the whole run ends.
 pub fn Shrink.finish_run<E>(edit self, repacking: Ending, pause: fn() fails E) -> Ending {
-  claim pays_for_writes(old @budget, @budget)
+  claim pays_for_writes(old @job.budget, @job.budget)
 
   // A run that stopped in its repacking gives nothing back.
   claim if repacking is :over_budget(_) {
@@ -70,18 +58,18 @@ fn Shrink.is_trim(self) -> Bool { @goal is not none }
 
 // Calls `pause` between steps, with the file unlocked.
 pub fn Shrink.finish<E>(edit self, pause: fn() fails E) -> Ending {
-  claim pays_for_writes(old @budget, @budget)
+  claim pays_for_writes(old @job.budget, @job.budget)
 
   // A second pass takes what edits freed behind the first. But they could supply new work forever.
   for _ in 0..2 {
-    invariant pays_for_writes(old @budget, @budget)
+    invariant pays_for_writes(old @job.budget, @job.budget)
 
     var pass = Pass { slide_next: @slide_to_resume() }
     @make_pass(edit pass, pause) catch OverBudget(refusal) { return :over_budget(refusal.needed) }
     if not pass.saw_edits { break }
   }
 
-  @tree.cut_leftovers()
+  @job.tree.cut_leftovers()
   :finished
 }
 
@@ -90,7 +78,7 @@ pub fn Shrink.finish<E>(edit self, pause: fn() fails E) -> Ending {
 // A trim's step may only clear the way for another, which edits could block again each time. So its
 // pass also ends if they come before it has cut anything more.
 fn Shrink.make_pass<E>(edit self, edit pass: Pass, pause: fn() fails E) {
-  claim pays_for_writes(old @budget, @budget)
+  claim pays_for_writes(old @job.budget, @job.budget)
 
   // A trim's moves are planned for it, from the latest survey.
   claim before Shrink.move(_, _, moves, _, _) {
@@ -106,46 +94,49 @@ fn Shrink.make_pass<E>(edit self, edit pass: Pass, pause: fn() fails E) {
 
   var outline = @outline()
   loop {
-    invariant pays_for_writes(old @budget, @budget)
+    invariant pays_for_writes(old @job.budget, @job.budget)
     invariant last Shrink.outline returned found and outline == found
 
     layout = Layout(outline, @keep)
     moves = if @most_leaves is some(most) and outline.leaves.size > most {
       []
     } else if @goal is some(goal) {
-      trim.moves(Survey(outline, goal), layout, longest: max(goal.range, @spare))
+      trim.moves(Survey(outline, goal), layout, longest: max(goal.range, @job.spare))
     } else {
       pass.next_moves(layout)
     }
 
     if moves.is_empty() and not layout.has_free_tail() { return }
 
-    cut_before = @pages_cut
+    cut_before = @job.pages_cut
     was_edited = @move(edit pass, moves, layout.end, pause) catch OverBudget(refusal) {
       // A trim's next move may be too large for every night's budget, and mustn't hold up the cut.
-      if not (@is_trim() and layout.has_free_tail() and @pages_cut == cut_before) { fail refusal }
+      if not (@is_trim() and layout.has_free_tail() and @job.pages_cut == cut_before) {
+        fail refusal
+      }
+
       @move(edit pass, [], layout.end, pause) catch OverBudget(_) { fail refusal }
     }
 
-    pages_left = layout.pages.size - (@pages_cut - cut_before)
+    pages_left = layout.pages.size - (@job.pages_cut - cut_before)
 
     noticed = Clock.monotonic()
     outline = @outline()
     if was_edited {
       pass.saw_edits = true
-      pass.pacing = :catching_up(noticed, @budget.spent + outline.branches.size)
+      pass.pacing = :catching_up(noticed, @job.budget.spent + outline.branches.size)
     }
 
     if outline.page_count > pages_left { return }
-    if @is_trim() and was_edited and @pages_cut == cut_before { return }
+    if @is_trim() and was_edited and @job.pages_cut == cut_before { return }
   }
 }
 
 // With no budget, a stopped slide is taken up from far enough back to be the only one, so that no
 // leaf moves twice.
 fn Shrink.slide_to_resume(self) -> PageNumber? {
-  next = try @tree.slide_next
-  if @budget.limit is not none { return next }
+  next = try @job.tree.slide_next
+  if @job.budget.limit is not none { return next }
   min(next, try Layout(@outline(), @keep).slide_start())
 }
 
@@ -177,16 +168,16 @@ fn Shrink.move<E>(
   end: Size,
   pause: fn() fails E,
 ) -> Bool {
-  claim pays_for_writes(old @budget, @budget)
+  claim pays_for_writes(old @job.budget, @job.budget)
 
   var rest = moves
   loop {
-    invariant pays_for_writes(old @budget, @budget)
+    invariant pays_for_writes(old @job.budget, @job.budget)
 
     pass.pacing.begin_step()
     rest = rest[@commit_step(rest, end, is_slide: pass.slide_next is not none)..]
-    pass.slide_next = @tree.slide_next
-    if pass.pacing.is_pause_due(@budget.spent) and @tree.give_way(pause) { return true }
+    pass.slide_next = @job.tree.slide_next
+    if pass.pacing.is_pause_due(@job.budget.spent) and @job.tree.give_way(pause) { return true }
     if rest.is_empty() { return false }
   }
 }
@@ -194,26 +185,23 @@ fn Shrink.move<E>(
 // Makes the first few moves, and returns how many. A step's writes are only known once it has been
 // worked out, so one that has too many is tried again at half the size.
 fn Shrink.commit_step(edit self, moves: [Move], end: Size, is_slide: Bool) -> Size {
-  claim pays_for_writes(old @budget, @budget)
+  claim pays_for_writes(old @job.budget, @job.budget)
 
   loop {
-    count = count_within(moves, @step_size)
-    relocate(edit @tree, moves[..count])
-    cut = @tree.cut_toward(end)
+    count = count_within(moves, @job.step_size)
+    relocate(edit @job.tree, moves[..count])
+    cut = @job.tree.cut_toward(end)
     if not @is_trim() {
-      @tree.slide_next = if is_slide { moves.get(count)?.to } else { none }
+      @job.tree.slide_next = if is_slide { moves.get(count)?.to } else { none }
     }
 
-    @tree.commit(edit @budget) catch OverBudget(refusal) {
-      @tree.discard()
+    @job.commit(pages_cut: cut) catch OverBudget(refusal) {
+      @job.tree.discard()
       if count <= 1 { fail refusal }
-      @step_size = moves[..count].sum(move => move.size) / 2
+      @job.halve_step(moves[..count].sum(move => move.size))
       continue
     }
 
-    @steps += 1
-    @pages_cut += cut
-    @step_size = min(2 * @step_size, @spare)
     return count
   }
 }

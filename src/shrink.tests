@@ -91,8 +91,8 @@ fn checked_shrink(settings: Settings, limit: Size?, model: Model) -> Ending {
   })
 
   writes = Disk.write_at.calls.size - writes_before
-  expect writes == shrink.budget.spent and writes <= (limit else writes)
-  expect shrink.pages_cut == before.page_count - last.page_count
+  expect writes == shrink.job.budget.spent and writes <= (limit else writes)
+  expect shrink.job.pages_cut == before.page_count - last.page_count
   if free_pages(before) <= settings.keep { expect writes == 0 }
   if before.leaves.all(leaf => leaf.page < end) { expect moved.is_empty() }
 
@@ -235,9 +235,9 @@ fn finish_among(take shrink: Shrink, edit model: Model, meddle: fn(edit Model)) 
     page_count = outline_now().page_count
   })
 
-  expect Disk.write_at.calls.size - other_writes == shrink.budget.spent
-  expect shrink.pages_cut == pages_cut + page_count - shrink.outline().page_count
-  steps = shrink.steps
+  expect Disk.write_at.calls.size - other_writes == shrink.job.budget.spent
+  expect shrink.job.pages_cut == pages_cut + page_count - shrink.outline().page_count
+  steps = shrink.job.steps
   _ = take shrink
   expect scan() == model.scan()
   steps
@@ -395,8 +395,8 @@ fn checked_trim(trimming: Trimming, limit: Size?, model: Model) -> Ending {
 
   writes = Disk.write_at.calls[writes_before..]
   expect not writes.any(call => settled.has(call.args.at / 256))
-  expect writes.size == shrink.budget.spent and writes.size <= (limit else writes.size)
-  expect shrink.pages_cut == before.page_count - last.page_count
+  expect writes.size == shrink.job.budget.spent and writes.size <= (limit else writes.size)
+  expect shrink.job.pages_cut == before.page_count - last.page_count
 
   if ending is :over_budget(needed) {
     expect limit is some(pages) and writes.size + needed > pages
@@ -507,7 +507,7 @@ fn trimming_run(
   repacking = run.finish(pause)
   var shrink = run.into_trim(trimming.settings.keep)
   ending = shrink.finish_run(repacking, pause)
-  (ending, shrink.steps)
+  (ending, shrink.job.steps)
 }
 
 test "a run with a trim leaves no more jumps, and no longer a file, than one without" (
