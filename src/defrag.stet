@@ -38,7 +38,6 @@ type Pass {
   filled: Set<PageNumber> = Set(),  // the pages that it has placed leaves in
   interrupted: Stretch? = none,  // what was left of the last stretch that edits interrupted
   ranges_without_room: Size = 0,
-  saw_edits: Bool = false,
   pacing: Pacing = :each_step,
   placed_since_pause: Size = 0,
 }
@@ -106,7 +105,7 @@ pub fn Run.finish<E>(edit self, pause: fn() fails E) -> Ending {
     }
 
     // A pass can open up room for another. But edits could supply new work forever.
-    if @job.steps == steps_before or pass.saw_edits {
+    if @job.steps == steps_before or pass.pacing.has_seen_edits() {
       return ending_without(pass.ranges_without_room)
     }
   }
@@ -249,8 +248,7 @@ fn Run.move<E>(
       surveyed = @survey()
       pass.holes = Holes(surveyed, pass.filled)
       pass.arrivals.note_edits(surveyed.outline.leaves)
-      pass.pacing = :catching_up(noticed, @job.budget.spent + surveyed.outline.branches.size)
-      pass.saw_edits = true
+      pass.pacing.note_edits(noticed, surveyed.outline, @job.budget.spent)
       if rest is some(left) and not pass.was_interrupted(left) { pass.interrupted = left }
       break
     }

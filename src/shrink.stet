@@ -24,7 +24,6 @@ pub type Shrink {
 type Pass {
   slide_next: PageNumber?,  // during a slide, the page that it fills next
   has_begun_slide: Bool = false,
-  saw_edits: Bool = false,
   pacing: Pacing = :each_step,
 }
 
@@ -66,7 +65,7 @@ pub fn Shrink.finish<E>(edit self, pause: fn() fails E) -> Ending {
 
     var pass = Pass { slide_next: @slide_to_resume() }
     @make_pass(edit pass, pause) catch OverBudget(refusal) { return :over_budget(refusal.needed) }
-    if not pass.saw_edits { break }
+    if not pass.pacing.has_seen_edits() { break }
   }
 
   @job.tree.cut_leftovers()
@@ -122,10 +121,7 @@ fn Shrink.make_pass<E>(edit self, edit pass: Pass, pause: fn() fails E) {
 
     noticed = Clock.monotonic()
     outline = @outline()
-    if was_edited {
-      pass.saw_edits = true
-      pass.pacing = :catching_up(noticed, @job.budget.spent + outline.branches.size)
-    }
+    if was_edited { pass.pacing.note_edits(noticed, outline, @job.budget.spent) }
 
     if outline.page_count > pages_left { return }
     if @is_trim() and was_edited and @job.pages_cut == cut_before { return }
