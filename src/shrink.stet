@@ -10,7 +10,7 @@ import ./pacing { Pacing }
 import ./page { PageNumber }
 import ./survey { Goal, Survey }
 import ./tree { Tree }
-import ./trim
+import ./trim_plan
 
 pub type Shrink {
   pub readonly job: Job,
@@ -83,7 +83,7 @@ fn Shrink.make_pass<E>(edit self, edit pass: Pass, pause: fn() fails E) {
   claim before Shrink.move(_, _, moves, _, _) {
     if old @goal is some(goal) {
       moves.is_empty()
-        or (last trim.moves(surveyed, _, _) returned planned
+        or (last trim_plan.moves(surveyed, _, _) returned planned
           and moves == planned
           and surveyed.goal == goal
           and last Shrink.outline returned found
@@ -100,7 +100,7 @@ fn Shrink.make_pass<E>(edit self, edit pass: Pass, pause: fn() fails E) {
     moves = if @most_leaves is some(most) and outline.leaves.size > most {
       []
     } else if @goal is some(goal) {
-      trim.moves(Survey(outline, goal), layout, longest: max(goal.range, @job.spare))
+      trim_plan.moves(Survey(outline, goal), layout, longest: max(goal.range, @job.spare))
     } else {
       pass.next_moves(layout)
     }
