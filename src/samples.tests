@@ -3,6 +3,7 @@ import io
 import random
 import sorted { SortedMap }
 import ./budget { Budget, OverBudget }
+import ./defrag { Run }
 import ./outline { Outline }
 import ./page { Branch, Child, Header, Key, Row }
 import ./survey { Goal, Survey }
@@ -68,6 +69,27 @@ pub fn tree_of(rows: [Row]) -> Model {
   tree.create("tree", 256)
   var model = Model {}
   model.commit(rows)
+  model
+}
+
+pub fn defragment(limit: Size?) {
+  _ = Run(tree.open("tree", :write), Goal(256, 90, 10, 4), 3, limit).finish(() => {})
+}
+
+// Deletes about this many rows in a row, from a random key on.
+pub fn Model.purge(edit self, edit rng: random.Rng, ids: Size) {
+  first = rng.below(300)
+  @commit(deletes: List.filled_by(ids, at => key_of(first + at)))
+}
+
+// Makes a tree that's scattered, partly in order or all in order, and then has lost rows.
+pub fn purged_tree(edit rng: random.Rng) -> Model {
+  tree.create("tree", 256)
+  var model = Model {}
+  model.edit_randomly(edit rng, 300, 200)
+  defragment(if rng.below(2) == 0 { none } else { rng.below(200) })
+  model.edit_randomly(edit rng, 300, rng.below(20))
+  for _ in 0..rng.below(5) { model.purge(edit rng, rng.below(80)) }
   model
 }
 
