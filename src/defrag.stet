@@ -14,10 +14,10 @@ import ./placement { Candidate }
 import ./plan { Plan }
 import ./ranges
 import ./scatter { Added }
-import ./shrink { Shrink }
 import ./step { Progress, Stretch }
 import ./survey { Goal, Survey }
 import ./tree { Tree }
+import ./trim { Trim }
 
 pub type Run {
   pub readonly job: Job,
@@ -49,13 +49,6 @@ pub fn Run.new(take tree: Tree, goal: Goal, spare: Spare, limit: Size?) -> Run {
 }
 
 pub fn Run.survey(self) -> Survey { Survey(@job.tree.outline(), @goal) }
-
-// Hands the file on to a trim, which carries on the run's counts of writes and steps.
-pub fn Run.into_trim(take self, keep: Size) -> Shrink {
-  // Only edits can take the tree past this, and the trim's work mustn't grow with what they add.
-  most_leaves = 2 * (@pages_at_start + max(@added.leaves, 0))
-  Shrink.for_run(take @job, @goal, most_leaves, keep)
-}
 
 // Calls `pause` between steps, with the file unlocked.
 pub fn Run.finish<E>(edit self, pause: fn() fails E) -> Ending {
@@ -109,6 +102,23 @@ pub fn Run.finish<E>(edit self, pause: fn() fails E) -> Ending {
       return ending_without(pass.ranges_without_room)
     }
   }
+}
+
+// Trims the file if the repacking has finished, and returns how the whole run ends.
+pub fn Run.trim<E>(edit self, repacking: Ending, keep: Size, pause: fn() fails E) -> Ending {
+  claim pays_for_writes(old @job.budget, @job.budget)
+
+  // A run that stopped in its repacking gives nothing back.
+  claim if repacking is :over_budget(_) {
+    io.File.write_at never called and io.File.resize never called
+  }
+
+  if repacking is :over_budget(_) { return repacking }
+
+  // Only edits can take the tree past this, and the trim's work mustn't grow with what they add.
+  most_leaves = 2 * (@pages_at_start + max(@added.leaves, 0))
+  trimming = Trim { goal: @goal, keep, most_leaves }.finish(edit @job, pause)
+  if trimming == :finished { repacking } else { trimming }
 }
 
 fn ending_without(ranges_left: Size) -> Ending {

@@ -646,9 +646,8 @@ fn Loader.keys(self, spots: [Text], pause: Size, count: Size, edit rng: random.R
 // Makes a run and its trim, and returns the pages that they wrote.
 fn writes_with_trim<E>(take run: Run, pause: fn() fails E) -> Size {
   repacking = run.finish(pause)
-  var trimming = run.into_trim(0)
-  _ = trimming.finish_run(repacking, pause)
-  trimming.job.budget.spent
+  _ = run.trim(repacking, 0, pause)
+  run.job.budget.spent
 }
 
 test "a run's work stays in proportion to the tree that it began with, however rows arrive" (

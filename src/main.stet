@@ -85,6 +85,8 @@ Measure is cli.Cli {
 
 fn Measure.goal(self, page_size: page.PageSize) -> Goal { Goal(page_size, @fill, @slack, @range) }
 
+fn Pace.wait(self) { _ = tasks.sleep(@pause) }
+
 type NoSuchRow {}
 
 fn apply(path: Path, take changes: List<Edit>) {
@@ -146,17 +148,19 @@ fn defragment(path: Path, measure: Measure, pace: Pace, options: Trim) {
   var maintenance = Run(opened, measure.goal(page_size), pace.spare, pace.budget)
   print_survey("before", maintenance.survey(), page_size)
 
-  ending = maintenance.finish(() => { _ = tasks.sleep(pace.pause) })
+  var ending = maintenance.finish(() => pace.wait())
   if options.trim {
-    var trimming = maintenance.into_trim(options.keep else 0)
-    last_ending = trimming.finish_run(ending, () => { _ = tasks.sleep(pace.pause) })
-    print_survey("after", Survey(trimming.outline(), measure.goal(page_size)), page_size)
-    print_line(report.legend + report.given_back(trimming.job.pages_cut, page_size))
-    return print_line(report.outcome(last_ending, trimming.job))
+    ending = maintenance.trim(ending, options.keep else 0, () => pace.wait())
   }
 
   print_survey("after", maintenance.survey(), page_size)
-  print_line(report.legend + report.outcome(ending, maintenance.job))
+  given_back = if options.trim {
+    report.given_back(maintenance.job.pages_cut, page_size) + "\n"
+  } else {
+    ""
+  }
+
+  print_line(report.legend + given_back + report.outcome(ending, maintenance.job))
 }
 
 fn print_survey(title: Str, surveyed: Survey, page_size: page.PageSize) {
@@ -183,7 +187,7 @@ fn shrink_file(path: Path, pace: Pace, keep: Size) {
   var maintenance = Shrink(opened, keep, pace.spare, pace.budget)
   io.write_stdout("before: " + report.summary(maintenance.outline(), page_size))
 
-  ending = maintenance.finish(() => { _ = tasks.sleep(pace.pause) })
+  ending = maintenance.finish(() => pace.wait())
   io.write_stdout("after: " + report.summary(maintenance.outline(), page_size))
   print_line(report.given_back(maintenance.job.pages_cut, page_size))
   if pace.budget is not none { print_line(report.outcome(ending, maintenance.job)) }

@@ -167,35 +167,36 @@ test "a shrink with no budget goes back for a page that was freed behind a stopp
   expect checked_shrink(Settings {}, none, model) == :finished
 }
 
-// Makes a shrink with something else in each pause. What that writes or adds isn't the shrink's.
-fn shrink_among(
-  settings: Settings,
-  limit: Size?,
-  edit model: Model,
-  meddle: fn(edit Model),
-) -> Size {
-  finish_among(settings.start(limit), edit model, meddle)
+// Counts what a shrink or a trim writes and cuts off, when something else happens in each pause.
+pub type Meddling { other_writes: Size, page_count: Size, pages_cut: Int = 0 }
+
+pub fn Meddling.new(job: Job) -> Meddling {
+  Meddling { other_writes: Disk.write_at.calls.size, page_count: job.tree.outline().page_count }
 }
 
-pub fn finish_among(take shrink: Shrink, edit model: Model, meddle: fn(edit Model)) -> Size {
-  var other_writes = Disk.write_at.calls.size, page_count = shrink.outline().page_count
-  var pages_cut = 0
-  _ = shrink.finish(() => {
-    expect scan() == model.scan() and outline_now().page_count <= page_count
-    pages_cut += page_count - outline_now().page_count
+// What `meddle` writes or adds isn't the job's.
+pub fn Meddling.pause(edit self, edit model: Model, meddle: fn(edit Model)) {
+  expect scan() == model.scan() and outline_now().page_count <= @page_count
+  @pages_cut += @page_count - outline_now().page_count
 
-    writes_before = Disk.write_at.calls.size
-    meddle(edit model)
-    other_writes += Disk.write_at.calls.size - writes_before
-    page_count = outline_now().page_count
-  })
+  writes_before = Disk.write_at.calls.size
+  meddle(edit model)
+  @other_writes += Disk.write_at.calls.size - writes_before
+  @page_count = outline_now().page_count
+}
 
-  expect Disk.write_at.calls.size - other_writes == shrink.job.budget.spent
-  expect shrink.job.pages_cut == pages_cut + page_count - shrink.outline().page_count
-  steps = shrink.job.steps
+pub fn Meddling.expect_counts_of(self, job: Job) {
+  expect Disk.write_at.calls.size - @other_writes == job.budget.spent
+  expect job.pages_cut == @pages_cut + @page_count - job.tree.outline().page_count
+}
+
+// Makes a shrink with something else in each pause.
+fn shrink_among(settings: Settings, limit: Size?, edit model: Model, meddle: fn(edit Model)) {
+  var shrink = settings.start(limit), meddling = Meddling(shrink.job)
+  _ = shrink.finish(() => meddling.pause(edit model, meddle))
+  meddling.expect_counts_of(shrink.job)
   _ = take shrink
   expect scan() == model.scan()
-  steps
 }
 
 test "edits, runs and other shrinks between the steps lose nothing" (
@@ -204,7 +205,7 @@ test "edits, runs and other shrinks between the steps lose nothing" (
   budget: u8?,
 ) {
   var rng = random.new(seed), model = purged_tree(edit rng)
-  _ = shrink_among(settings, budget.map(pages => Size(pages)), edit model, (edit rows) => {
+  shrink_among(settings, budget.map(pages => Size(pages)), edit model, (edit rows) => {
     match rng.below(6) {
       0 => rows.edit_randomly(edit rng, 300, rng.below(30), rng.below(30))
       1 => rows.purge(edit rng, rng.below(30))
@@ -222,7 +223,7 @@ test "an edit that fails between a shrink's steps happens completely or not at a
   settings: Settings,
 ) {
   var rng = random.new(seed), model = purged_tree(edit rng)
-  _ = shrink_among(settings, none, edit model, (edit rows) => {
+  shrink_among(settings, none, edit model, (edit rows) => {
     faults.edit_on_failing_disk(edit rows, edit rng, ids: 300, puts: 2, changes: rng.below(30))
   })
 }
@@ -232,7 +233,7 @@ test "a shrink that's disturbed only once still leaves just the pages to keep" (
   settings: Settings,
 ) {
   var rng = random.new(seed), model = purged_tree(edit rng), pauses_left = 1 + rng.below(4)
-  _ = shrink_among(settings, none, edit model, (edit rows) => {
+  shrink_among(settings, none, edit model, (edit rows) => {
     pauses_left -= 1
     if pauses_left != 0 { return }
     rows.edit_randomly(edit rng, 300, rng.below(200), rng.below(300))
@@ -261,7 +262,7 @@ test "a shrink ends, even if edits keep making new work for it" {
   var model = samples.laid_out([Block { first_page: 20, rows: List.filled(100, 10) }])
   var next_id = 1000
   new_rows = each(0, 10, 300)
-  _ = shrink_among(Settings { spare: 6 }, none, edit model, (edit rows) => {
+  shrink_among(Settings { spare: 6 }, none, edit model, (edit rows) => {
     expect next_id < 1000 + 45 * 300
     arriving = List.filled_by(new_rows, at => samples.row_of((next_id + at).zero_pad(5)))
     leaving = (rows.scan() + arriving).sorted_by(row => row.key)[..max(new_rows, 10)]

@@ -4,13 +4,10 @@ import system { FakeDisk }
 import ./checks { count_jumps, expect_order_kept, follows, free_pages, is_in_use, outline_now }
 import ./defrag { Run }
 import ./faults { Fault }
-import ./job { Ending }
 import ./journal
-import ./outline { Outline }
 import ./page { Child }
 import ./samples { Block, Model, SmallRange, purged_tree, scan }
-import ./shrink { Shrink, Settings, SmallBudget, checked_shrink, finish_among }
-import ./survey { Goal, Survey }
+import ./shrink { Meddling, Settings, SmallBudget, checked_shrink }
 import ./tree
 
 with Fs, Disk, FileInfo, FileControl = FakeDisk.new()
@@ -24,7 +21,9 @@ fn Trimming.start_run(self, limit: Size?) -> Run {
 }
 
 // A trim with no repacking before it meets every kind of leaf.
-fn Trimming.start(self, limit: Size?) -> Shrink { @start_run(limit).into_trim(@settings.keep) }
+fn Trimming.trim_alone<E>(self, edit run: Run, pause: fn() fails E) -> Ending {
+  run.trim(:finished, @settings.keep, pause)
+}
 
 fn settled_pages(found: Outline, goal: Goal) -> Set<Int> {
   var pages = Set<Int>()
@@ -39,9 +38,9 @@ fn settled_pages(found: Outline, goal: Goal) -> Set<Int> {
 fn checked_trim(trimming: Trimming, limit: Size?, model: Model) -> Ending {
   (before, rows, writes_before) = (outline_now(), model.scan(), Disk.write_at.calls.size)
   (keep, settled) = (trimming.settings.keep, settled_pages(before, trimming.goal()))
-  var last = before, shrink = trimming.start(limit)
+  var last = before, run = trimming.start_run(limit)
 
-  ending = shrink.finish(() => {
+  ending = trimming.trim_alone(edit run, () => {
     now = outline_now()
     expect scan() == rows and now.leaves.size == before.leaves.size
     expect now.page_count <= last.page_count and Fs.files["tree"].size == now.page_count * 256
@@ -61,8 +60,8 @@ fn checked_trim(trimming: Trimming, limit: Size?, model: Model) -> Ending {
 
   writes = Disk.write_at.calls[writes_before..]
   expect not writes.any(call => settled.has(call.args.at / 256))
-  expect writes.size == shrink.job.budget.spent and writes.size <= (limit else writes.size)
-  expect shrink.job.pages_cut == before.page_count - last.page_count
+  expect writes.size == run.job.budget.spent and writes.size <= (limit else writes.size)
+  expect run.job.pages_cut == before.page_count - last.page_count
 
   if ending is :over_budget(needed) {
     expect limit is some(pages) and writes.size + needed > pages
@@ -171,9 +170,8 @@ fn trimming_run(
 ) -> (Ending, Size) {
   var run = trimming.start_run(limit)
   repacking = run.finish(pause)
-  var shrink = run.into_trim(trimming.settings.keep)
-  ending = shrink.finish_run(repacking, pause)
-  (ending, shrink.job.steps)
+  ending = run.trim(repacking, trimming.settings.keep, pause)
+  (ending, run.job.steps)
 }
 
 test "a run with a trim leaves no more jumps, and no longer a file, than one without" (
@@ -232,6 +230,15 @@ test "a trim leaves a stopped shrink's slide for the next shrink" {
   expect count_jumps(outline_now().leaves) == 0
 }
 
+// Makes a trim with something else in each pause.
+fn trim_among(trimming: Trimming, limit: Size?, edit model: Model, meddle: fn(edit Model)) {
+  var run = trimming.start_run(limit), meddling = Meddling(run.job)
+  _ = trimming.trim_alone(edit run, () => meddling.pause(edit model, meddle))
+  meddling.expect_counts_of(run.job)
+  _ = take run
+  expect scan() == model.scan()
+}
+
 // The edits may settle leaves that the trim had planned to move.
 test "a trim among edits, runs and shrinks loses nothing, and moves no settled leaf" (
   seed: u32,
@@ -239,7 +246,7 @@ test "a trim among edits, runs and shrinks loses nothing, and moves no settled l
   budget: u8?,
 ) {
   var rng = random.new(seed), model = any_tree(edit rng), last = outline_now()
-  _ = finish_among(trimming.start(budget.map(pages => Size(pages))), edit model, (edit rows) => {
+  trim_among(trimming, budget.map(pages => Size(pages)), edit model, (edit rows) => {
     (now, settled) = (outline_now(), settled_pages(last, trimming.goal()))
     if now.page_count < last.page_count { expect free_pages(now) >= trimming.settings.keep }
     for at, leaf in last.leaves {
@@ -270,21 +277,17 @@ test "a trim ends, even if edits keep blocking its way" {
   ])
 
   var pauses = 0
-  _ = finish_among(
-    Trimming { settings: Settings { spare: 1 } }.start(none),
-    edit model,
-    (edit _rows) => {
-      pauses += 1
-      expect pauses <= 5
-      from = outline_now().leaves[7].page
-      samples.change_tree((edit opened) => {
-        if from == 7 { return }
-        expect opened.claim_page(7)
-        opened.move_page(opened.node(from), from, 7)
-        opened.release(from)
-      })
-    },
-  )
+  trim_among(Trimming { settings: Settings { spare: 1 } }, none, edit model, (edit _rows) => {
+    pauses += 1
+    expect pauses <= 5
+    from = outline_now().leaves[7].page
+    samples.change_tree((edit opened) => {
+      if from == 7 { return }
+      expect opened.claim_page(7)
+      opened.move_page(opened.node(from), from, 7)
+      opened.release(from)
+    })
+  })
 
   expect pauses > 1 and outline_now().page_count == 11
   expect checked_trim(Trimming {}, none, model) == :finished and outline_now().page_count == 10
@@ -304,7 +307,8 @@ test "runs that are cut short as they trim keep the rows, and a later trim finis
   for _ in 0..8 {
     (before, limit, writes_before) = (outline_now(), rng.below(60), Disk.write_at.calls.size)
     fault.strike(changes: rng.below(30), seed: rng.below(1000), () => {
-      _ = trimming.start(limit).finish(() => {})
+      var run = trimming.start_run(limit)
+      _ = trimming.trim_alone(edit run, () => {})
     })
 
     expect Disk.write_at.calls.size - writes_before <= limit and scan() == model.scan()
@@ -321,7 +325,8 @@ test "a trim never makes an old copy of a page pass for a good one" (
 ) {
   var rng = random.new(seed), model = purged_tree(edit rng)
   faults.expect_old_page_never_passes(edit model, edit rng, ids: 300, puts: 30, () => {
-    _ = trimming.start(none).finish(() => {})
+    var run = trimming.start_run(none)
+    _ = trimming.trim_alone(edit run, () => {})
   })
 }
 
