@@ -1,7 +1,6 @@
 // A run of the defragmenter. It works in passes: each surveys the tree, and goes through the ranges
 // that need work, one committed step at a time.
 import io
-import ./arrivals { Arrivals }
 import ./budget { OverBudget, pays_for_writes }
 import ./eviction
 import ./holes { Hole, Holes, marks_settled }
@@ -18,6 +17,7 @@ import ./step { Progress, Stretch }
 import ./survey { Goal, Survey }
 import ./tree { Tree }
 import ./trim { Trim }
+import ./work_bound { WorkBound }
 
 pub type Run {
   pub readonly job: Job,
@@ -32,14 +32,11 @@ pub type Run {
 type Pass {
   plan: Plan,
   holes: Holes,
-  arrivals: Arrivals,
+  bound: WorkBound,
   is_whole_tree: Bool,  // no leaf is settled
-  resume_from: Key?,  // the leaf that comes next in an extent that an earlier run left too short
-  filled: Set<PageNumber> = Set(),  // the pages that it has placed leaves in
-  interrupted: Stretch? = none,  // what was left of the last stretch that edits interrupted
+  resume_from: Key?,    // the leaf that comes next in an extent that an earlier run left too short
   ranges_without_room: Size = 0,
   pacing: Pacing = :each_step,
-  placed_since_pause: Size = 0,
 }
 
 type TooManyJumps {}
@@ -82,7 +79,7 @@ pub fn Run.finish<E>(edit self, pause: fn() fails E) -> Ending {
     var pass = Pass {
       plan: Plan(surveyed, @job.spare),
       holes: Holes(surveyed),
-      arrivals: Arrivals(surveyed.outline.leaves),
+      bound: WorkBound(surveyed.outline.leaves),
       is_whole_tree,
       resume_from: surveyed.resume_key(),
     }
@@ -115,8 +112,7 @@ pub fn Run.trim<E>(edit self, repacking: Ending, keep: Size, pause: fn() fails E
 
   if repacking is :over_budget(_) { return repacking }
 
-  // Only edits can take the tree past this, and the trim's work mustn't grow with what they add.
-  most_leaves = 2 * (@pages_at_start + max(@added.leaves, 0))
+  most_leaves = work_bound.most_leaves_to_trim(@pages_at_start, @added.leaves)
   trimming = Trim { goal: @goal, keep, most_leaves }.finish(edit @job, pause)
   if trimming == :finished { repacking } else { trimming }
 }
@@ -143,7 +139,7 @@ fn Run.make_pass<E>(edit self, edit pass: Pass, pause: fn() fails E) {
   claim pays_for_writes(old @job.budget, @job.budget)
   claim before Run.commit_step(_, _, holes, _, _) { follows_surveys(holes, old pass.holes) }
 
-  while pass.arrivals.allows_step() and pass.plan.next(@job.budget) is some(planned) {
+  while pass.bound.allows_step() and pass.plan.next(@job.budget) is some(planned) {
     invariant pays_for_writes(old @job.budget, @job.budget)
     invariant follows_surveys(pass.holes, old pass.holes) and has_surveyed_edits()
 
@@ -180,11 +176,7 @@ fn Run.movable_leaves(edit self, edit pass: Pass, stretch: Stretch) -> List<Chil
 }
 
 fn Pass.can_move(self, leaf: Child) -> Bool {
-  not @holes.is_settled(leaf.page) and not @arrivals.is_flooded(leaf.key)
-}
-
-fn Pass.was_interrupted(self, stretch: Stretch) -> Bool {
-  @interrupted is some(whole) and whole.from <= stretch.from <= whole.last
+  not @holes.is_settled(leaf.page) and not @bound.is_flooded(leaf.key)
 }
 
 fn stretch_of(leaves: [Child]) -> Stretch {
@@ -194,7 +186,7 @@ fn stretch_of(leaves: [Child]) -> Stretch {
 fn Run.candidate(edit self, pass: Pass, stretch: Stretch, leaves: [Child]) -> Candidate {
   // An exact count reads every leaf, which is too much work to do again after each edit.
   bytes = ranges.bytes_in(leaves)
-  leaves_packed = if bytes > @goal.range * @goal.target or pass.was_interrupted(stretch) {
+  leaves_packed = if bytes > @goal.range * @goal.target or pass.bound.was_interrupted(stretch) {
     bytes.ceil_div(@goal.target)
   } else {
     rows = leaves.flat_map(leaf => @job.tree.rows(leaf))
@@ -231,7 +223,7 @@ fn Run.move<E>(
   }
 
   var rest: Stretch? = stretch, next_page = first_page
-  while pass.arrivals.allows_step()
+  while pass.bound.allows_step()
       and rest is some(remaining)
       and pass.holes.starting_at(next_page) is some(hole) {
     invariant pays_for_writes(old @job.budget, @job.budget)
@@ -239,27 +231,19 @@ fn Run.move<E>(
     pass.pacing.begin_step()
     progress = @commit_step(remaining, pass.holes, hole, pass.is_whole_tree)
     pass.holes.fill(next_page, progress.placed)
-    for number in next_page..next_page + progress.placed { pass.filled.add(number) }
+    pass.bound.note_step(next_page, progress)
     next_page += progress.placed
     rest = progress.rest
-    pass.arrivals.note_placed(progress.bytes)
-    pass.placed_since_pause += progress.placed
+    if rest is none and pass.bound.shares_pause(stretch, @job.spare) { break }
 
-    // Steps that floods cut short share a pause, or there would be one more for each flood.
-    if pass.placed_since_pause < @job.spare
-        and rest is none
-        and pass.arrivals.is_before_flood(stretch.last) {
-      break
-    }
-
-    pass.placed_since_pause = 0
+    pass.bound.note_pause()
     if pass.pacing.is_pause_due(@job.budget.spent) and @job.tree.give_way(pause) {
       noticed = Clock.monotonic()
       surveyed = @survey()
-      pass.holes = Holes(surveyed, pass.filled)
-      pass.arrivals.note_edits(surveyed.outline.leaves)
+      pass.holes = Holes(surveyed, pass.bound.filled)
+      pass.bound.note_edits(surveyed.outline.leaves)
       pass.pacing.note_edits(noticed, surveyed.outline, @job.budget.spent)
-      if rest is some(left) and not pass.was_interrupted(left) { pass.interrupted = left }
+      if rest is some(left) { pass.bound.note_interrupted(left) }
       break
     }
 
