@@ -7,7 +7,7 @@ import ./holes { Hole, Holes, marks_settled }
 import ./job { Ending, Job, Spare }
 import ./pacing { Pacing }
 import ./pack
-import ./page { Child, Key, PageNumber }
+import ./page { Child, PageNumber }
 import ./pager { Pager }
 import ./placement { Candidate }
 import ./plan { Plan }
@@ -33,10 +33,18 @@ type Pass {
   plan: Plan,
   holes: Holes,
   bound: WorkBound,
-  is_whole_tree: Bool,  // no leaf is settled
-  resume_from: Key?,    // the leaf that comes next in an extent that an earlier run left too short
-  ranges_without_room: Size = 0,
   pacing: Pacing = :each_step,
+  is_whole_tree: Bool,  // no leaf was settled when it began
+  ranges_without_room: Size = 0,
+}
+
+fn Pass.new(surveyed: Survey, spare: Spare) -> Pass {
+  Pass {
+    plan: Plan(surveyed, spare),
+    holes: Holes(surveyed),
+    bound: WorkBound(surveyed.outline.leaves),
+    is_whole_tree: not surveyed.is_settled.has(true),
+  }
 }
 
 type TooManyJumps {}
@@ -74,16 +82,7 @@ pub fn Run.finish<E>(edit self, pause: fn() fails E) -> Ending {
   loop {
     invariant pays_for_writes(old @job.budget, @job.budget)
 
-    surveyed = @survey()
-    is_whole_tree = not surveyed.is_settled.has(true)
-    var pass = Pass {
-      plan: Plan(surveyed, @job.spare),
-      holes: Holes(surveyed),
-      bound: WorkBound(surveyed.outline.leaves),
-      is_whole_tree,
-      resume_from: surveyed.resume_key(),
-    }
-
+    var pass = Pass(@survey(), @job.spare)
     steps_before = @job.steps
     @make_pass(edit pass, pause) catch e {
       return match e {
@@ -201,7 +200,7 @@ fn Run.candidate(edit self, pass: Pass, stretch: Stretch, leaves: [Child]) -> Ca
     jumps_now: around.jumps_through(leaves.map(leaf => leaf.page)),
     previous: around.previous,
     next: around.next,
-    is_resumed: stretch.from == pass.resume_from,
+    is_resumed: pass.plan.is_resumed(stretch),
     pages_allowed: in_use - leaves.size + leaves_packed + @job.spare,
   }
 }
@@ -232,18 +231,10 @@ fn Run.move<E>(
     progress = @commit_step(remaining, pass.holes, hole, pass.is_whole_tree)
     pass.holes.fill(next_page, progress.placed)
     pass.bound.note_step(next_page, progress)
-    next_page += progress.placed
-    rest = progress.rest
-    if rest is none and pass.bound.shares_pause(stretch, @job.spare) { break }
+    (rest, next_page) = (progress.rest, next_page + progress.placed)
 
-    pass.bound.note_pause()
-    if pass.pacing.is_pause_due(@job.budget.spent) and @job.tree.give_way(pause) {
-      noticed = Clock.monotonic()
-      surveyed = @survey()
-      pass.holes = Holes(surveyed, pass.bound.filled)
-      pass.bound.note_edits(surveyed.outline.leaves)
-      pass.pacing.note_edits(noticed, surveyed.outline, @job.budget.spent)
-      if rest is some(left) { pass.bound.note_interrupted(left) }
+    if @pause_if_due(edit pass, stretch, is_finished: rest is none, pause) {
+      @catch_up(edit pass, rest)
       break
     }
 
@@ -251,6 +242,30 @@ fn Run.move<E>(
   }
 
   if rest is some(remaining) { pass.plan.put_back(remaining) }
+}
+
+// Follows a step in this stretch. Returns true if someone else has changed the tree.
+fn Run.pause_if_due<E>(
+  edit self,
+  edit pass: Pass,
+  stretch: Stretch,
+  is_finished: Bool,
+  pause: fn() fails E,
+) -> Bool {
+  if is_finished and pass.bound.shares_pause(stretch, @job.spare) { return false }
+
+  pass.bound.note_pause()
+  pass.pacing.is_pause_due(@job.budget.spent) and @job.tree.give_way(pause)
+}
+
+// Brings a pass up to date with edits that came when `rest` was left of its stretch.
+fn Run.catch_up(self, edit pass: Pass, rest: Stretch?) {
+  noticed = Clock.monotonic()
+  surveyed = @survey()
+  pass.holes = Holes(surveyed, pass.bound.filled)
+  pass.bound.note_edits(surveyed.outline.leaves)
+  if rest is some(left) { pass.bound.note_interrupted(left) }
+  pass.pacing.note_edits(noticed, surveyed.outline, @job.budget.spent)
 }
 
 // A step's writes and jumps are only known once it has been worked out, so one that has too many is

@@ -2,6 +2,7 @@
 // covers them all, since each one that goes alone costs a scan one more jump. A range that an
 // earlier run had only just begun comes before any other.
 import ./budget { Budget }
+import ./page { Key }
 import ./ranges { Range }
 import ./step { Stretch }
 import ./survey { Goal, Span, Survey }
@@ -12,6 +13,7 @@ data Planned { rank: Size, span: Span, stretch: Stretch, cost: Size }
 pub type Plan {
   waiting: Deque<Planned>,  // worst first
   chosen: Deque<Stretch> = Deque(),
+  resume_from: Key?,  // the leaf that comes next in an extent that an earlier run left too short
 }
 
 // A cautious guess at the pages that are written for each leaf that's placed: two for its page, one
@@ -43,8 +45,11 @@ pub fn Plan.new(surveyed: Survey, spare: Size) -> Plan {
     waiting.push_back(planned)
   }
 
-  Plan { waiting }
+  Plan { waiting, resume_from: surveyed.resume_key() }
 }
+
+// Says whether this stretch continues what an earlier run had only just begun.
+pub fn Plan.is_resumed(self, stretch: Stretch) -> Bool { stretch.from == @resume_from }
 
 pub fn Plan.next(edit self, budget: Budget) -> Stretch? {
   if @chosen.is_empty() {
