@@ -47,7 +47,14 @@ fn Pass.new(surveyed: Survey, spare: Spare) -> Pass {
   }
 }
 
-type TooManyJumps {}
+// A step that has been worked out in the tree's memory, and may yet be refused.
+type Draft {
+  progress: Progress,
+  in_use_before: Size,  // the pages that were in use before this step
+  packs_branches: Bool = false,
+}
+
+type Refusal = too_many_jumps | over_budget(needed: Size)
 
 pub fn Run.new(take tree: Tree, goal: Goal, spare: Spare, limit: Size?) -> Run {
   Run { pages_at_start: tree.page_count(), job: Job(tree, spare, limit), goal }
@@ -84,12 +91,11 @@ pub fn Run.finish<E>(edit self, pause: fn() fails E) -> Ending {
 
     var pass = Pass(@survey(), @job.spare)
     steps_before = @job.steps
-    @make_pass(edit pass, pause) catch e {
-      return match e {
-        OverBudget(refusal) => :over_budget(refusal.needed)
+    @make_pass(edit pass, pause) catch Refusal(refusal) {
+      return match refusal {
+        :over_budget(needed) => :over_budget(needed)
         // Going on to another range would lose the bookmark, which the next run needs.
-        TooManyJumps(_) => ending_without(ranges.worst_first(@survey()).size)
-        else => fail e
+        :too_many_jumps => ending_without(ranges.worst_first(@survey()).size)
       }
     }
 
@@ -269,7 +275,7 @@ fn Run.catch_up(self, edit pass: Pass, rest: Stretch?) {
 }
 
 // A step's writes and jumps are only known once it has been worked out, so one that has too many is
-// tried again at half the size. The smallest places one leaf, and packs no branches.
+// tried again smaller. This fails with the Refusal of the smallest.
 fn Run.commit_step(
   edit self,
   stretch: Stretch,
@@ -311,43 +317,61 @@ fn Run.commit_step(
 
   // A sweep of the whole tree ends with no jumps, so it may add any number on the way.
   is_sweep = is_whole_tree and @job.budget.limit is none
-  in_use_before = @job.tree.pages_in_use() - @pages_added
-  var may_pack = true
-  loop {
-    progress =
-      step.place(edit @job.tree, stretch, @goal.target, hole.start, min(@job.step_size, hole.size))
-    added = @added.plus(progress.added)
-
-    // Splits leave branches half full, which mustn't take more pages than repacking has saved.
-    packs = may_pack and @job.tree.pages_in_use() - in_use_before > max(added.leaves, 0)
-    if packs { @job.tree.pack_branches(stretch.from) }
-
-    if progress.sources.any(number => holes.is_settled(number))
-        or @job.tree.would_write(number => holes.is_settled(number)) {
-      panic("a step keeps away from settled leaves")
-    }
-
-    if not is_sweep and not added.is_allowed() {
-      if @retry_smaller(progress) { continue }
-      fail TooManyJumps {}
-    }
-
-    @job.commit() catch OverBudget(refusal) {
-      if @retry_smaller(progress) { continue }
-      if not packs { fail refusal }
-      may_pack = false
-      continue
-    }
-
-    @added = added
-    @pages_added = @job.tree.pages_in_use() - in_use_before
-    return progress
+  var draft = @draft_step(stretch, hole)
+  while @try_commit(draft, holes, is_sweep) is some(refusal) {
+    draft = @redraft(draft, refusal, stretch, hole) else fail refusal
   }
+
+  draft.progress
 }
 
-// Discards a step that was refused. Returns false if there's no smaller one.
-fn Run.retry_smaller(edit self, refused: Progress) -> Bool {
+// Places leaves in the hole, and packs their branches if that's needed.
+fn Run.draft_step(edit self, stretch: Stretch, hole: Hole) -> Draft {
+  var draft = @draft_unpacked(stretch, hole)
+
+  // Splits leave branches half full, which mustn't take more pages than repacking has saved.
+  if @pages_added_with(draft) > max(@added.leaves + draft.progress.added.leaves, 0) {
+    @job.tree.pack_branches(stretch.from)
+    draft.packs_branches = true
+  }
+
+  draft
+}
+
+fn Run.draft_unpacked(edit self, stretch: Stretch, hole: Hole) -> Draft {
+  in_use_before = @job.tree.pages_in_use()
+  most_leaves = min(@job.step_size, hole.size)
+  progress = step.place(edit @job.tree, stretch, @goal.target, hole.start, most_leaves)
+  Draft { progress, in_use_before }
+}
+
+// The pages that the run's own steps have added to those in use, counting this one.
+fn Run.pages_added_with(edit self, draft: Draft) -> Int {
+  @pages_added + @job.tree.pages_in_use() - draft.in_use_before
+}
+
+// Discards a draft that was refused, and makes a smaller one if there's any. The smallest places
+// one leaf and packs no branches, which saves writes but no jumps.
+fn Run.redraft(edit self, refused: Draft, why: Refusal, stretch: Stretch, hole: Hole) -> Draft? {
   @job.tree.discard()
-  @job.halve_step(refused.placed)
-  refused.placed > 1
+  @job.halve_step(refused.progress.placed)
+  if refused.progress.placed > 1 { return @draft_step(stretch, hole) }
+  if refused.packs_branches and why is :over_budget(_) { return @draft_unpacked(stretch, hole) }
+  none
+}
+
+// Commits a draft and counts what it added, or else writes nothing and says why.
+fn Run.try_commit(edit self, draft: Draft, holes: Holes, is_sweep: Bool) -> Refusal? {
+  if draft.progress.sources.any(number => holes.is_settled(number))
+      or @job.tree.would_write(number => holes.is_settled(number)) {
+    panic("a step keeps away from settled leaves")
+  }
+
+  added = @added.plus(draft.progress.added)
+  if not is_sweep and not added.is_allowed() { return :too_many_jumps }
+  @job.commit() catch OverBudget(refusal) { return :over_budget(refusal.needed) }
+
+  @added = added
+  @pages_added = @pages_added_with(draft)
+  none
 }
