@@ -315,10 +315,10 @@ fn Run.commit_step(
 
   claim pays_for_writes(old @job.budget, @job.budget)
 
-  // A sweep of the whole tree ends with no jumps, so it may add any number on the way.
-  is_sweep = is_whole_tree and @job.budget.limit is none
   var draft = @draft_step(stretch, hole)
-  while @try_commit(draft, holes, is_sweep) is some(refusal) {
+  while @try_commit(draft, holes, is_whole_tree) is some(refusal) {
+    invariant last step.place returned progress and draft.progress == progress
+
     draft = @redraft(draft, refusal, stretch, hole) else fail refusal
   }
 
@@ -361,12 +361,14 @@ fn Run.redraft(edit self, refused: Draft, why: Refusal, stretch: Stretch, hole: 
 }
 
 // Commits a draft and counts what it added, or else writes nothing and says why.
-fn Run.try_commit(edit self, draft: Draft, holes: Holes, is_sweep: Bool) -> Refusal? {
+fn Run.try_commit(edit self, draft: Draft, holes: Holes, is_whole_tree: Bool) -> Refusal? {
   if draft.progress.sources.any(number => holes.is_settled(number))
       or @job.tree.would_write(number => holes.is_settled(number)) {
     panic("a step keeps away from settled leaves")
   }
 
+  // A sweep of the whole tree ends with no jumps, so it may add any number on the way.
+  is_sweep = is_whole_tree and @job.budget.limit is none
   added = @added.plus(draft.progress.added)
   if not is_sweep and not added.is_allowed() { return :too_many_jumps }
   @job.commit() catch OverBudget(refusal) { return :over_budget(refusal.needed) }

@@ -4,7 +4,7 @@ import ./budget { OverBudget, pays_for_writes }
 import ./compaction { Layout, Move }
 import ./job { Ending, Job }
 import ./mover { Mover, Others }
-import ./outline { Outline }
+import ./outline { Outline, marks_following }
 import ./survey { Goal, Survey }
 import ./tree { Tree }
 import ./trim_plan
@@ -19,10 +19,16 @@ pub data Trim {
 pub fn Trim.finish<E>(self, edit job: Job, pause: fn() fails E) -> Ending {
   claim pays_for_writes(old job.budget, job.budget)
 
+  // Each pass begins with the last outline that was read.
+  claim before Trim.make_pass(_, _, mover, _) {
+    last Tree.outline returned found and mover.outline == found
+  }
+
   job.restore_step_size()
   var mover = Mover(job)
   loop {
     invariant pays_for_writes(old job.budget, job.budget)
+    invariant last Tree.outline returned found and mover.outline == found
 
     @make_pass(edit job, edit mover, pause) catch OverBudget(refusal) {
       return :over_budget(refusal.needed)
@@ -48,6 +54,8 @@ fn Trim.make_pass<E>(self, edit job: Job, edit mover: Mover, pause: fn() fails E
         and surveyed.goal == @goal
         and is_latest(surveyed.outline, old mover.outline))
   }
+
+  claim if succeeds { is_latest(mover.outline, old mover.outline) }
 
   loop {
     invariant pays_for_writes(old job.budget, job.budget)
@@ -77,6 +85,8 @@ spec fn is_latest(outline: Outline, at_first: Outline) -> Bool {
 }
 
 fn Trim.next_moves(self, found: Outline, layout: Layout, spare: Size) -> List<Move> {
+  proved require marks_following(layout.pages, found.leaves)
+
   if found.leaves.size > @most_leaves { return [] }
   trim_plan.moves(Survey(found, @goal), layout, longest: max(@goal.range, spare))
 }
