@@ -9,16 +9,15 @@ import ./page { PageNumber }
 import ./tree { Tree }
 
 // It goes through the file once or twice, and each time is a *pass*.
-pub type Mover {
-  pub readonly outline: Outline,  // what the next moves are planned from
-  pacing: Pacing = :each_step,
-  is_second_pass: Bool = false,
-}
+pub type Mover { pacing: Pacing = :each_step, is_second_pass: Bool = false }
 
 // What other commands did while some moves were being made.
 pub type Others = changed_nothing | edited | lengthened_file
 
-pub fn Mover.new(job: Job) -> Mover { Mover { outline: job.tree.outline() } }
+// The outline is as the file is now, for planning the next moves.
+pub data Moved { outline: Outline, others: Others }
+
+pub fn Mover.new() -> Mover { Mover {} }
 
 // Begins a second pass, and returns true, if edits may have freed pages behind the first. There's
 // no third, as they could supply new work forever.
@@ -40,7 +39,7 @@ pub fn Mover.move<E>(
   end: Size,
   note_rest: fn(edit Tree, [Move]),
   pause: fn() fails E,
-) -> Others {
+) -> Moved {
   claim pays_for_writes(old job.budget, job.budget)
 
   var rest = moves
@@ -51,21 +50,22 @@ pub fn Mover.move<E>(
     rest = rest[commit_step(edit job, rest, end, note_rest)..]
     pages_left = job.tree.page_count()
     if @pacing.is_pause_due(job.budget.spent) and job.tree.give_way(pause) {
-      @catch_up(job)
-      return if @outline.page_count > pages_left { :lengthened_file } else { :edited }
+      outline = @catch_up(job)
+      others = if outline.page_count > pages_left { Others.lengthened_file } else { :edited }
+      return Moved { outline, others }
     }
 
-    if rest.is_empty() { break }
+    if rest.is_empty() {
+      return Moved { outline: job.tree.outline(), others: :changed_nothing }
+    }
   }
-
-  @outline = job.tree.outline()
-  :changed_nothing
 }
 
-fn Mover.catch_up(edit self, job: Job) {
+fn Mover.catch_up(edit self, job: Job) -> Outline {
   noticed = Clock.monotonic()
-  @outline = job.tree.outline()
-  @pacing.note_edits(noticed, @outline, job.budget.spent)
+  outline = job.tree.outline()
+  @pacing.note_edits(noticed, outline, job.budget.spent)
+  outline
 }
 
 // Makes as many of the first moves as a step can afford, and returns how many.

@@ -27,7 +27,7 @@ pub fn Shrink.outline(self) -> Outline { @job.tree.outline() }
 pub fn Shrink.finish<E>(edit self, pause: fn() fails E) -> Ending {
   claim pays_for_writes(old @job.budget, @job.budget)
 
-  var mover = Mover(@job)
+  var mover = Mover()
   loop {
     invariant pays_for_writes(old @job.budget, @job.budget)
 
@@ -44,21 +44,22 @@ pub fn Shrink.finish<E>(edit self, pause: fn() fails E) -> Ending {
 fn Shrink.make_pass<E>(edit self, edit mover: Mover, pause: fn() fails E) {
   claim pays_for_writes(old @job.budget, @job.budget)
 
-  var pass = Pass { slide_next: @slide_to_resume(mover.outline) }
+  var outline = @outline(), pass = Pass { slide_next: @slide_to_resume(outline) }
   loop {
     invariant pays_for_writes(old @job.budget, @job.budget)
 
-    layout = Layout(mover.outline, @keep)
+    layout = Layout(outline, @keep)
     moves = pass.next_moves(layout)
     if moves.is_empty() and not layout.has_free_tail() { return }
 
     is_slide = pass.slide_next is not none
-    others = mover.move(edit @job, moves, layout.end, (edit tree, rest) => {
+    moved = mover.move(edit @job, moves, layout.end, (edit tree, rest) => {
       pass.slide_next = if is_slide { rest.first()?.to } else { none }
       tree.slide_next = pass.slide_next
     }, pause)
 
-    if others == :lengthened_file { return }
+    if moved.others == :lengthened_file { return }
+    outline = take moved.outline
   }
 }
 

@@ -3,7 +3,7 @@
 import ./budget { OverBudget, pays_for_writes }
 import ./compaction { Layout, Move }
 import ./job { Ending, Job }
-import ./mover { Mover, Others }
+import ./mover { Moved, Mover }
 import ./outline { Outline, marks_following }
 import ./survey { Goal, Survey }
 import ./tree { Tree }
@@ -19,16 +19,10 @@ pub data Trim {
 pub fn Trim.finish<E>(self, edit job: Job, pause: fn() fails E) -> Ending {
   claim pays_for_writes(old job.budget, job.budget)
 
-  // Each pass begins with the last outline that was read.
-  claim before Trim.make_pass(_, _, mover, _) {
-    last Tree.outline returned found and mover.outline == found
-  }
-
   job.restore_step_size()
-  var mover = Mover(job)
+  var mover = Mover()
   loop {
     invariant pays_for_writes(old job.budget, job.budget)
-    invariant last Tree.outline returned found and mover.outline == found
 
     @make_pass(edit job, edit mover, pause) catch OverBudget(refusal) {
       return :over_budget(refusal.needed)
@@ -52,39 +46,32 @@ fn Trim.make_pass<E>(self, edit job: Job, edit mover: Mover, pause: fn() fails E
       or (last trim_plan.moves(surveyed, _, _) returned planned
         and moves == planned
         and surveyed.goal == @goal
-        and is_latest(surveyed.outline, old mover.outline))
+        and last Tree.outline returned found
+        and surveyed.outline == found)
   }
 
-  claim if succeeds { is_latest(mover.outline, old mover.outline) }
-
+  var outline = job.tree.outline()
   loop {
     invariant pays_for_writes(old job.budget, job.budget)
-    invariant is_latest(mover.outline, old mover.outline)
+    invariant last Tree.outline returned found and outline == found
 
-    layout = Layout(mover.outline, @keep)
-    moves = @next_moves(mover.outline, layout, job.spare)
+    layout = Layout(outline, @keep)
+    moves = @next_moves(outline, layout, job.spare)
     if moves.is_empty() and not layout.has_free_tail() { return }
 
     cut_before = job.pages_cut
-    match move_or_cut(edit job, edit mover, moves, layout, pause) {
+    moved = move_or_cut(edit job, edit mover, moves, layout, pause)
+    match moved.others {
       :changed_nothing => {}
       :edited => if job.pages_cut == cut_before { return }
       :lengthened_file => return
     }
+
+    outline = take moved.outline
   }
 }
 
-// It's the last outline that was read. With none since the pass began, it's the one that it had
-// then.
-spec fn is_latest(outline: Outline, at_first: Outline) -> Bool {
-  if Tree.outline called {
-    last Tree.outline returned found and outline == found
-  } else {
-    outline == at_first
-  }
-}
-
-fn Trim.next_moves(self, found: Outline, layout: Layout, spare: Size) -> List<Move> {
+fn Trim.next_moves(self, take found: Outline, layout: Layout, spare: Size) -> List<Move> {
   proved require marks_following(layout.pages, found.leaves)
 
   if found.leaves.size > @most_leaves { return [] }
@@ -99,7 +86,7 @@ fn move_or_cut<E>(
   moves: [Move],
   layout: Layout,
   pause: fn() fails E,
-) -> Others {
+) -> Moved {
   claim pays_for_writes(old job.budget, job.budget)
 
   cut_before = job.pages_cut
