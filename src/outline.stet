@@ -30,12 +30,12 @@ pub fn Outline.contents(self) -> List<Content> {
   pages[0] = :header
   for number in @branches { pages[number] = :branch }
   for at, leaf in @leaves {
-    is_followed = at + 1 < @leaves.size and not is_jump(@leaves, at + 1)
-    pages[leaf.page] = if is_followed { :leading_leaf } else { :lone_leaf }
-  }
-
-  for at in 1..@leaves.size {
-    if not is_jump(@leaves, at) { pages[@leaves[at].page] = :following_leaf }
+    if at > 0 and not is_jump(@leaves, at) {
+      pages[leaf.page] = :following_leaf
+      if pages[leaf.page - 1] == :lone_leaf { pages[leaf.page - 1] = :leading_leaf }
+    } else if pages[leaf.page] == :free {
+      pages[leaf.page] = :lone_leaf
+    }
   }
 
   pages

@@ -14,11 +14,11 @@ pub fn PageSet.new() -> PageSet { PageSet {} }
 
 // The pages whose flags are set.
 pub fn PageSet.of_flags(flags: [Bool]) -> PageSet {
-  var pages = PageSet(), first = 0
-  for number in 0..=flags.size {
-    if number < flags.size and flags[number] { continue }
-    pages.put_block(first, number)
-    first = number + 1
+  var pages = PageSet(), end = 0
+  while flags[end..].find(true) is some(skipped) {
+    first = end + skipped
+    end = first + (flags[first..].find(false) else flags.size - first)
+    pages.put_block(first, end)
   }
 
   pages
