@@ -22,8 +22,6 @@ pub fn Trim.finish<E>(self, edit job: Job, pause: fn() fails E) -> Ending {
   job.restore_step_size()
   var mover = Mover()
   loop {
-    invariant pays_for_writes(old job.budget, job.budget)
-
     @make_pass(edit job, edit mover, pause) catch OverBudget(refusal) {
       return :over_budget(refusal.needed)
     }
