@@ -318,6 +318,7 @@ fn Run.commit_step(
   var draft = @draft_step(stretch, hole)
   while @try_commit(draft, holes, is_whole_tree) is some(refusal) {
     invariant last step.place returned progress and draft.progress == progress
+    invariant pays_for_writes(old @job.budget, @job.budget) and @added == old @added
 
     draft = @redraft(draft, refusal, stretch, hole) else fail refusal
   }
@@ -362,6 +363,11 @@ fn Run.redraft(edit self, refused: Draft, why: Refusal, stretch: Stretch, hole: 
 
 // Commits a draft and counts what it added, or else writes nothing and says why.
 fn Run.try_commit(edit self, draft: Draft, holes: Holes, is_whole_tree: Bool) -> Refusal? {
+  claim pays_for_writes(old @job.budget, @job.budget)
+  claim if succeeds {
+    @added == if result is none { (old @added).plus(draft.progress.added) } else { old @added }
+  }
+
   if draft.progress.sources.any(number => holes.is_settled(number))
       or @job.tree.would_write(number => holes.is_settled(number)) {
     panic("a step keeps away from settled leaves")
